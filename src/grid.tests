@@ -1,0 +1,16 @@
+import ./pictures { shape_of }
+
+expect square(3) == shape_of("### ### ###")
+expect bounds(shape_of("..... ...#. .##..")) == Bounds { left: 1, top: 1, width: 3, height: 2 }
+
+test "cloth holds together by edges, and not by corners" {
+  expect is_connected(shape_of("#.# ###"))
+  expect parts(shape_of("##. ..#")) == [shape_of("##"), shape_of("... ..#")]
+  expect not is_connected(shape_of("."))
+}
+
+test "a hole has cloth all around it" {
+  expect hole_count(shape_of("### #.# #.#")) == 0
+  expect hole_count(shape_of("#### #..# ####")) == 1
+  expect hole_count(shape_of("##### #.#.# #####")) == 2
+}

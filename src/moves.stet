@@ -1,0 +1,60 @@
+// The ways to move a piece without lifting it off the table, and what they do to stripes.
+import ./grid { Cell, Shape }
+
+// Turns are clockwise, about the cell (0, 0).
+pub type Turn = unturned | quarter | half | three_quarters
+
+// A turn, and then a slide.
+pub data Move { turn: Turn = :unturned, dx: Int = 0, dy: Int = 0 }
+
+pub spec fn Move.carries(self, from: Cell, to: Cell) -> Bool {
+  match @turn {
+    :unturned => to.x == @dx + from.x and to.y == @dy + from.y
+    :quarter => to.x == @dx - from.y and to.y == @dy + from.x
+    :half => to.x == @dx - from.x and to.y == @dy - from.y
+    :three_quarters => to.x == @dx + from.y and to.y == @dy - from.x
+  }
+}
+
+fn Turn.apply(self, cell: Cell) -> Cell {
+  match self {
+    :unturned => cell
+    :quarter => Cell { x: -cell.y, y: cell.x }
+    :half => Cell { x: -cell.x, y: -cell.y }
+    :three_quarters => Cell { x: cell.y, y: -cell.x }
+  }
+}
+
+pub fn Move.apply(self, cell: Cell) -> Cell {
+  claim @carries(cell, result)
+
+  @turn.apply(cell).offset(@dx, @dy)
+}
+
+pub fn Move.apply_all(self, shape: Shape) -> Shape { Set.of(shape.map(cell => @apply(cell))) }
+
+spec fn squared_distance(a: Cell, b: Cell) -> Int {
+  (a.x - b.x) * (a.x - b.x) + (a.y - b.y) * (a.y - b.y)
+}
+
+// This is positive if a, b and c go round clockwise. A flip would change its sign.
+spec fn winding(a: Cell, b: Cell, c: Cell) -> Int {
+  (b.x - a.x) * (c.y - a.y) - (b.y - a.y) * (c.x - a.x)
+}
+
+pub proof fn never_stretches_or_flips(move: Move, a: Cell, b: Cell, c: Cell) {
+  claim squared_distance(move.apply(a), move.apply(b)) == squared_distance(a, b)
+  claim winding(move.apply(a), move.apply(b), move.apply(c)) == winding(a, b, c)
+}
+
+// Striped cloth has a stripe on every other row, in the square and in the cape alike.
+pub fn is_on_stripe(cell: Cell) -> Bool { cell.y.floor_mod(2) == 1 }
+
+pub fn Move.keeps_stripes(self) -> Bool { @turn is :unturned | :half and @dy.floor_mod(2) == 0 }
+
+// A cell keeps its shade, and a row stays a row.
+pub proof fn stripes_line_up(move: Move, a: Cell, b: Cell) {
+  require move.keeps_stripes()
+  claim is_on_stripe(move.apply(a)) == is_on_stripe(a)
+  claim (move.apply(a).y == move.apply(b).y) == (a.y == b.y)
+}
