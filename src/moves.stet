@@ -31,6 +31,37 @@ pub fn Move.apply(self, cell: Cell) -> Cell {
   @turn.apply(cell).offset(@dx, @dy)
 }
 
+// Returns the cell that this move carries to `cell`.
+pub fn Move.undo(self, cell: Cell) -> Cell {
+  claim @carries(result, cell)
+
+  back: Turn = match @turn {
+    :quarter => :three_quarters
+    :three_quarters => :quarter
+    :unturned | :half => @turn
+  }
+
+  back.apply(cell.offset(-@dx, -@dy))
+}
+
+pub fn carrying(turn: Turn, from: Cell, to: Cell) -> Move {
+  claim result.turn == turn and result.carries(from, to)
+
+  turned = turn.apply(from)
+  Move { turn, dx: to.x - turned.x, dy: to.y - turned.y }
+}
+
+// Lists every move that carries the cell somewhere into the shape.
+pub fn all_into(from: Cell, shape: Shape) -> List<Move> {
+  claim every to in shape {
+    every move: Move {
+      if move.carries(from, to) { result.has(move) }
+    }
+  }
+
+  shape.keys().flat_map(to => Turn.all.map(turn => carrying(turn, from, to)))
+}
+
 pub fn Move.apply_all(self, shape: Shape) -> Shape { Set.of(shape.map(cell => @apply(cell))) }
 
 spec fn squared_distance(a: Cell, b: Cell) -> Int {

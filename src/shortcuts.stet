@@ -1,0 +1,149 @@
+// Searches for every way to change one shape into another with at most two pieces.
+//
+// It tries pairs of moves and not cuts, of which there are far too many. It lets a piece be in
+// loose scraps, so it can find a way that scissors couldn't, but it never misses one that they
+// could.
+import ./grid { Cell, Shape }
+import ./moves { Move }
+
+// How the two pieces move. If one piece will do, both moves are the same.
+pub data Way { first: Move, second: Move }
+
+// `places` gives each cell of the square a spot of its own in the cape.
+pub spec fn is_packing(square: Shape, cape: Shape, places: Map<Cell, Cell>) -> Bool {
+  (every cell in square { places.has(cell) and cape.has(places[cell]) }) and every cell in square {
+    every other in square {
+      if places[cell] == places[other] { cell == other }
+    }
+  }
+}
+
+// In a packing, each cell gets to its spot by one of the two moves.
+pub spec fn Way.explains(self, square: Shape, cape: Shape, places: Map<Cell, Cell>) -> Bool {
+  is_packing(square, cape, places) and every cell in square {
+    @first.carries(cell, places[cell]) or @second.carries(cell, places[cell])
+  }
+}
+
+pub spec fn is_hopeless(square: Shape, cape: Shape, first: Move, second: Move) -> Bool {
+  every places: Map<Cell, Cell> { not Way { first, second }.explains(square, cape, places) }
+}
+
+pub spec fn needs_three_pieces(square: Shape, cape: Shape) -> Bool {
+  every first: Move {
+    every second: Move { is_hopeless(square, cape, first, second) }
+  }
+}
+
+// A way may be listed a second time, with its moves swapped.
+pub fn two_piece_ways(square: Shape, cape: Shape) -> List<Way> {
+  require not square.is_empty()
+  claim if result.is_empty() { needs_three_pieces(square, cape) }
+
+  // One of the pieces has this corner, and we may as well call that one the first.
+  corner = square.key_at(0)
+  firsts = moves.all_into(corner, cape)
+  var ways = List<Way>()
+  for at, first in firsts {
+    invariant if ways.is_empty() {
+      every tried in firsts[..at] {
+        every second: Move { is_hopeless(square, cape, tried, second) }
+      }
+    }
+
+    ways.append(ways_with(square, cape, first))
+  }
+
+  prove every first: Move {
+    every second: Move {
+      if ways.is_empty() { is_hopeless(square, cape, first, second) }
+    }
+  } by {
+    prove is_hopeless(square, cape, first, second) == is_hopeless(square, cape, second, first)
+    prove firsts.has(first) or firsts.has(second) or is_hopeless(square, cape, first, second)
+  }
+
+  ways
+}
+
+fn ways_with(square: Shape, cape: Shape, first: Move) -> List<Way> {
+  claim if result.is_empty() {
+    every second: Move { is_hopeless(square, cape, first, second) }
+  }
+
+  overhang = overhang_after(square, cape, first)
+  stray = overhang.first() else return [Way { first, second: first }]
+
+  seconds = moves.all_into(stray, cape)
+  var ways = List<Way>()
+  for at, second in seconds {
+    invariant if ways.is_empty() {
+      every tried in seconds[..at] { is_hopeless(square, cape, first, tried) }
+    }
+
+    way = Way { first, second }
+    if way.second_piece(square, cape, overhang) is not none { ways.push(way) }
+  }
+
+  ways
+}
+
+spec fn misses(cape: Shape, move: Move, cell: Cell) -> Bool {
+  every spot in cape { not move.carries(cell, spot) }
+}
+
+// Lists the cells that would miss the cape if the whole square made this move.
+fn overhang_after(square: Shape, cape: Shape, move: Move) -> List<Cell> {
+  claim every cell in result { square.has(cell) and misses(cape, move, cell) }
+
+  square.keys().filter(cell => not cape.has(move.apply(cell)))
+}
+
+// Returns the cells that have to make the second move, or none if one of them would miss the cape.
+// The overhang has to, and each cell that does may take the spot of another, which then has to too.
+fn Way.second_piece(self, square: Shape, cape: Shape, overhang: [Cell]) -> List<Cell>? {
+  proved require every cell in overhang { misses(cape, @first, cell) }
+  claim if result is none { is_hopeless(square, cape, @first, @second) }
+
+  var piece = List<Cell>()
+  for stray in overhang {
+    var cell = stray
+    while square.has(cell) {
+      invariant every places: Map<Cell, Cell> {
+        if square.has(cell) and @explains(square, cape, places) {
+          @second.carries(cell, places[cell])
+        }
+      }
+
+      spot = @second.apply(cell)
+      if not cape.has(spot) { return none }
+      piece.push(cell)
+      cell = @first.undo(spot)
+    }
+  }
+
+  piece
+}
+
+// Returns the second piece, unless these moves leave some cell free to go with either piece.
+fn Way.forced_cut(self, square: Shape, cape: Shape) -> List<Cell>? {
+  swapped = Way { first: @second, second: @first }
+  piece = try @second_piece(square, cape, overhang_after(square, cape, @first))
+  rest = try swapped.second_piece(square, cape, overhang_after(square, cape, @second))
+  if piece.size + rest.size == square.size { piece } else { none }
+}
+
+// True if just one cut into two pieces does the job, and one piece doesn't.
+pub fn has_one_answer(square: Shape, cape: Shape) -> Bool {
+  require not square.is_empty()
+
+  var count = 0
+  for way in two_piece_ways(square, cape) {
+    second_piece = way.forced_cut(square, cape) else return false
+    is_repeat = second_piece.has(square.key_at(0))
+    if not is_repeat { count += 1 }
+  }
+
+  // An answer is found once for each way up that the finished square can lie.
+  count == 4
+}
