@@ -17,6 +17,10 @@ pub fn Cell.neighbors(self) -> [Cell; 4] {
 
 // Lists the cells row by row.
 pub fn Bounds.cells(self) -> List<Cell> {
+  claim every cell: Cell {
+    result.has(cell) == (@left <= cell.x < @left + @width and @top <= cell.y < @top + @height)
+  }
+
   var cells = List<Cell>()
   for y in @top..@top + @height {
     for x in @left..@left + @width { cells.push(Cell { x, y }) }
@@ -26,6 +30,10 @@ pub fn Bounds.cells(self) -> List<Cell> {
 }
 
 pub fn square(side: Int) -> Shape {
+  claim every cell: Cell {
+    result.has(cell) == (0 <= cell.x < side and 0 <= cell.y < side)
+  }
+
   Set.of(Bounds { left: 0, top: 0, width: side, height: side }.cells())
 }
 

@@ -62,7 +62,20 @@ pub fn all_into(from: Cell, shape: Shape) -> List<Move> {
   shape.keys().flat_map(to => Turn.all.map(turn => carrying(turn, from, to)))
 }
 
-pub fn Move.apply_all(self, shape: Shape) -> Shape { Set.of(shape.map(cell => @apply(cell))) }
+pub spec fn Move.carries_all(self, from: Shape, to: Shape) -> Bool {
+  (every cell in from {
+    any spot in to { @carries(cell, spot) }
+  })
+    and every spot in to {
+      any cell in from { @carries(cell, spot) }
+    }
+}
+
+pub fn Move.apply_all(self, shape: Shape) -> Shape {
+  claim @carries_all(shape, result)
+
+  Set.of(shape.map(cell => @apply(cell)))
+}
 
 spec fn squared_distance(a: Cell, b: Cell) -> Int {
   (a.x - b.x) * (a.x - b.x) + (a.y - b.y) * (a.y - b.y)

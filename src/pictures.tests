@@ -13,3 +13,7 @@ fn cells_where(picture: Str, is_wanted: fn(u8) -> Bool) -> Shape {
 }
 
 pub fn shape_of(picture: Str) -> Shape { cells_where(picture, mark => mark != '.') }
+
+pub fn cells_marked(picture: Str, letter: u8) -> Shape {
+  cells_where(picture, mark => mark == letter)
+}
