@@ -58,10 +58,3 @@ pub fn Board.measure(self) -> Measures {
 }
 
 fn in_pairs(bits: u64) -> u64 { bits & ((bits << 1) | (bits >> 1)) }
-
-// Counts the cells that have no mirror image, if column x faces column `fold - x`.
-pub fn Board.lopsided_cells(self, fold: Int) -> Int {
-  require 0 <= fold < 64
-
-  @rows.sum(row => (row & ~(row.reverse_bits() >> (63 - fold))).count_ones())
-}

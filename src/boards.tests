@@ -23,8 +23,3 @@ test "counts parts and holes as a flood fill does" (marks: [Bool; 36]) {
   expect measures.area == shape.size
   expect measures.parts_less_holes == grid.parts(shape).size - grid.hole_count(shape)
 }
-
-test "counts the cells that spoil a symmetry" {
-  expect board_of(shape_of(".##. ####")).lopsided_cells(fold: 5) == 0
-  expect board_of(shape_of("###. ####")).lopsided_cells(fold: 5) == 1
-}

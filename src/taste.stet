@@ -1,0 +1,54 @@
+// What makes a puzzle worth printing: big, jagged pieces, which lock together so snugly that the
+// cape's outline gives little away. The weights were chosen by looking at the results.
+import ./boards { Measures }
+import ./grid { Bounds, Shape }
+
+// A layout with any faults is no use. Among the rest, the less dull the better.
+pub data Score { faults: Int, dullness: Int }
+
+// A rectangle has four corners, and an L has six.
+const min_piece_corners = 8
+
+// Puts both on one scale, so that a search can pass through a fault on its way to something better.
+pub fn Score.cost(self) -> Int { 10 * @faults + @dullness }
+
+pub fn score(side: Int, pieces: [Measures], cape: Measures, has_hole: Bool) -> Score {
+  fair_share = side * side / pieces.size
+  overlap = side * side - cape.area
+  wrong_holes = (cape.parts_less_holes - if has_hole { 0 } else { 1 }).abs()
+  faults =
+    overlap + cape.pinches + 2 * wrong_holes + pieces.sum(piece => piece_faults(piece, fair_share))
+  Score { faults, dullness: dullness(side, pieces, cape) }
+}
+
+fn piece_faults(piece: Measures, fair_share: Int) -> Int {
+  missing_area = max(fair_share * 3 / 5 - piece.area, 0)
+  missing_steps = max(min_piece_corners - piece.corners, 0) / 2
+  holes = 1 - piece.parts_less_holes
+  missing_area + missing_steps + holes + piece.pinches
+}
+
+fn dullness(side: Int, pieces: [Measures], cape: Measures) -> Int {
+  sprawl = max(cape.perimeter - 5 * side, 0)
+  raggedness = cape.narrow_cells + max(cape.corners - 2 * side, 0) / 2
+  flimsiness = pieces.sum(piece => piece.narrow_cells)
+
+  // Whatever the cape hides of the pieces' outlines is left for the solver to find.
+  hidden_corners = pieces.sum(piece => piece.corners) - cape.corners
+  hidden_edges = pieces.sum(piece => piece.perimeter) - cape.perimeter
+  giveaways = max(side * pieces.size - hidden_corners, 0)
+    + max(side * (2 * pieces.size - 1) - hidden_edges, 0)
+
+  2 * (sprawl + raggedness) + flimsiness + giveaways
+}
+
+// True if the square can be laid over more than seven eighths of the cape.
+pub fn is_nearly_square(side: Int, cape: Shape) -> Bool {
+  Bounds { left, top, width, height } = grid.bounds(cape)
+  corners = Bounds { left, top, width: max(width - side, 0) + 1, height: max(height - side, 0) + 1 }
+  square = grid.square(side)
+  corners.cells().any(corner => {
+    covered = square.count(cell => cape.has(cell.offset(corner.x, corner.y)))
+    8 * covered > 7 * cape.size
+  })
+}
