@@ -1,0 +1,92 @@
+// Makes puzzles. It cuts a square roughly, heaps the pieces together, and shifts the seams a cell
+// at a time until the pieces fit. It only proposes, and `puzzles.accept` decides.
+import random { Rng }
+import ./layouts { Layout, PieceCount, Side }
+import ./puzzles { Puzzle }
+import ./taste { Score }
+
+// The same order always gives the same puzzle.
+pub data Order { seed: Int, side: Side, piece_count: PieceCount, has_hole: Bool, is_striped: Bool }
+
+data Scored<T> { item: T, score: Score }
+
+const rough_cuts_per_attempt = 12
+const sweeps = 400
+
+// With a much longer shortlist, many seeds would arrive at the same few winners.
+const shortlist_size = 10
+const max_attempts = 5_000
+
+// Returns none if no attempt gave a puzzle.
+pub fn make(order: Order) -> Puzzle? {
+  var rng = random.new(order.seed), shortlist = List<Scored<Puzzle>>()
+  for _ in 0..max_attempts {
+    if attempt(order, edit rng) is some(found) { shortlist.push(found) }
+    if shortlist.size == shortlist_size { break }
+  }
+
+  best = try shortlist.min_by(found => found.score.dullness)
+  best.item
+}
+
+fn attempt(order: Order, edit rng: Rng) -> Scored<Puzzle>? {
+  rough = promising_cut(order, edit rng)
+  fitted = try fit(rough.item, order, edit rng)
+  puzzle = puzzles.accept(order.side, fitted.item.pieces(), order.is_striped) catch flaw {
+    match flaw {
+      // The score can't tell a whole cape from one with both an extra part and an extra hole.
+      :easier_way | :falls_apart => return none
+      :wrong_piece_count | :gap_or_overlap | :broken_stripes =>
+        panic("a fitted layout broke a rule")
+    }
+  }
+
+  if taste.is_nearly_square(order.side, puzzle.cape) { return none }
+  Scored { item: puzzle, score: fitted.score }
+}
+
+fn score_of(layout: Layout, order: Order) -> Score {
+  var cape = layouts.empty_board(order.side)
+  for panel in layout.panels { cape.add_all(panel.board) }
+  pieces = layout.panels.map(panel => panel.board.measure())
+  taste.score(order.side, pieces, cape.measure(), order.has_hole)
+}
+
+fn rough_cut(order: Order, edit rng: Rng) -> Scored<Layout> {
+  layout = layouts.rough(order.side, order.piece_count, order.is_striped, edit rng)
+  Scored { score: score_of(layout, order), item: layout }
+}
+
+fn promising_cut(order: Order, edit rng: Rng) -> Scored<Layout> {
+  var best = rough_cut(order, edit rng)
+  for _ in 1..rough_cuts_per_attempt {
+    next = rough_cut(order, edit rng)
+    if next.score.cost() < best.score.cost() { best = next }
+  }
+
+  best
+}
+
+// Shifts the seams by simulated annealing, and returns the best faultless layout that it met.
+fn fit(take layout: Layout, order: Order, edit rng: Rng) -> Scored<Layout>? {
+  var cost = score_of(layout, order).cost()
+  var best: Scored<Layout>? = none
+  for sweep in 0..sweeps {
+    temperature = 7.0 - 6.0 * F64(sweep) / F64(sweeps)
+    for _ in 0..order.side * order.side {
+      trade = layout.random_trade(edit rng) else continue
+      layout.make(trade)
+      score = score_of(layout, order)
+      if not rng.chance((F64(cost - score.cost()) / temperature).exp()) {
+        layout.make(trade.reversed())
+        continue
+      }
+
+      cost = score.cost()
+      is_beaten = best is some(known) and known.score.dullness <= score.dullness
+      if score.faults == 0 and not is_beaten { best = Scored { item: layout, score } }
+    }
+  }
+
+  best
+}

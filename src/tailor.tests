@@ -1,0 +1,36 @@
+import ./grid { Shape }
+
+// An outline turns wherever an odd number of the four cells around a point are in the shape.
+fn corner_count(piece: Shape, side: Int) -> Int {
+  around = [(0, 0), (-1, 0), (0, -1), (-1, -1)]
+  grid.square(side + 1)
+    .count(point => around.count(((dx, dy)) => piece.has(point.offset(dx, dy))) % 2 == 1)
+}
+
+test "fills every kind of order, with big and jagged pieces" {
+  set_time_limit(120s)
+  side = each(5, 8)
+  order = Order {
+    seed: 1,
+    side,
+    piece_count: each(2, 3),
+    has_hole: each(false, true),
+    is_striped: each(false, true),
+  }
+
+  puzzle = make(order) else panic("no puzzle")
+  expect puzzle.side == side and puzzle.cape.size == side * side
+  expect puzzle.pieces.size == order.piece_count and puzzle.is_striped == order.is_striped
+  expect grid.hole_count(puzzle.cape) == if order.has_hole { 1 } else { 0 }
+  for piece in puzzle.pieces {
+    expect corner_count(piece.in_square, side) >= 8
+    expect piece.in_square.size >= side * side / (2 * order.piece_count)
+  }
+}
+
+test "a seed repeats its puzzle, and another seed gives another" {
+  order = Order { seed: 1, side: 6, piece_count: 3, has_hole: false, is_striped: false }
+  cape = make(order)?.cape
+  expect make(order)?.cape == cape
+  expect make(Order { ..order, seed: 2 })?.cape != cape
+}
