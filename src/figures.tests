@@ -1,0 +1,28 @@
+import ./pictures { shape_of }
+import ./samples
+
+test "the key has each piece twice, in its own color and with its letter" {
+  svg = in_pieces(samples.hook()).svg.text()
+  for marking in markings {
+    expect svg.count(marking.dye.ground) == 6 and svg.count(marking.dye.stripe) == 0
+    expect svg.count(">{marking.letter}<") == 2
+  }
+}
+
+test "the uncut figure shows the stripes, and no pieces" {
+  svg = uncut(samples.striped_sash()).svg.text()
+  for dye in [uncut_cloth, empty_frame] {
+    expect svg.count(dye.ground) == 6 and svg.count(dye.stripe) == 3
+  }
+
+  expect svg.count("<rect") == 18 and not svg.contains("<text")
+}
+
+test "only the edge of the cloth gets a heavy line" {
+  svg = View { x: 0, y: 0, unit: 10, is_striped: false }.cloth(shape_of("##"), uncut_cloth).text()
+  expect svg.contains(`d="M0 0h10M0 10h10M0 0v10M10 0h10M10 10h10M20 0v10"`)
+}
+
+test "a letter lies on its piece, even if the piece's middle doesn't" {
+  expect label_cell(shape_of("#...# #...# #####")) == Cell { x: 2, y: 2 }
+}
