@@ -1,0 +1,113 @@
+#!/usr/bin/env python3
+"""Reads the built program's SVG back, and checks the rules against what's really drawn."""
+import itertools
+import os
+import re
+import subprocess
+import xml.etree.ElementTree as xml
+
+CLOCKWISE_TURNS = {
+    "stays the same way up": 0,
+    "takes a quarter turn clockwise": 1,
+    "takes a half turn": 2,
+    "takes a quarter turn counterclockwise": 3,
+}
+
+
+def box(rect):
+    return [int(rect.get(name)) for name in ("x", "y", "width")]
+
+
+def cell_at(element, figure):
+    """Returns the cell that an element lies in, counting from the figure's top left."""
+    left, top, unit = map(min, zip(*map(box, figure.findall(".//{*}rect"))))
+    return (int(element.get("x")) - left) // unit, (int(element.get("y")) - top) // unit
+
+
+def colors(group, figure):
+    rects = group.findall(".//{*}rect")
+    cells = {cell_at(rect, figure): rect.get("fill") for rect in rects}
+    assert len(cells) == len(rects), "cells overlap"
+    return cells
+
+
+def turned(cells, turns):
+    for _ in range(turns):
+        cells = {(-y, x): color for (x, y), color in cells.items()}
+    left, top = map(min, zip(*cells))
+    return {(x - left, y - top): color for (x, y), color in cells.items()}
+
+
+def part_count(cells):
+    unseen, count = set(cells), 0
+    while unseen:
+        count += 1
+        pending = [unseen.pop()]
+        for x, y in pending:
+            near = unseen & {(x + 1, y), (x - 1, y), (x, y + 1), (x, y - 1)}
+            unseen -= near
+            pending += near
+    return count
+
+
+def check_stripes(cells, is_striped, first_dark_row=None):
+    """Checks that the shade goes by the row, and returns which of rows 0 and 1 is dark."""
+    shades = sorted(set(cells.values()))
+    assert len(shades) == (2 if is_striped else 1)
+    if not is_striped:
+        return None
+    dark_row = next(y % 2 for (_, y), color in cells.items() if color == shades[0])
+    assert all((color == shades[0]) == (y % 2 == dark_row) for (_, y), color in cells.items())
+    assert first_dark_row in (None, dark_row), "stripes don't line up"
+    return dark_row
+
+
+def read_pieces(key, uncut, is_striped):
+    """Checks that the key's pieces make the riddle's shape, and returns them by letter."""
+    whole = colors(uncut, uncut)
+    assert colors(key, key).keys() == whole.keys(), "the key isn't this puzzle's"
+    dark_row = check_stripes(whole, is_striped)
+    pieces = {}
+    for group in key:
+        cells, label = colors(group, key), group.find("{*}text")
+        assert part_count(cells) == 1 and cell_at(label, key) in cells
+        check_stripes(cells, is_striped, dark_row)
+        pieces[label.text] = cells
+    return pieces
+
+
+def check(seed, size, count, hole, stripes):
+    options = f"--seed {seed} --size {size} --pieces {count} --hole {hole} --stripes {stripes}"
+    print(options, flush=True)
+    page = xml.fromstring(subprocess.check_output([os.environ["PROGRAM"], *options.split()]))
+    words = "".join(page.itertext())
+    assert options in words and ("a hole" in words) == (hole == "yes")
+
+    boxes = [box(rect) for rect in page.findall("{*}g//{*}rect")]
+    assert len({unit for _, _, unit in boxes}) == 1, "the figures differ in scale"
+    assert all(0 < x < int(page.get("width")) - unit for x, _, unit in boxes)
+
+    cape, cape_key = page.findall(".//*[@class='cape']")
+    square, square_key = page.findall(".//*[@class='square']")
+    assert colors(square, square).keys() == set(itertools.product(range(size), repeat=2))
+
+    cloth = colors(cape, cape).keys()
+    table = set(itertools.product(range(-1, 3 * size + 1), repeat=2))
+    assert part_count(cloth) == 1
+    assert part_count(table - cloth) == (2 if hole == "yes" else 1)
+
+    in_cape = read_pieces(cape_key, cape, stripes == "yes")
+    in_square = read_pieces(square_key, square, stripes == "yes")
+    assert list(in_cape) == list(in_square) == list("ABC"[:count])
+    for letter, cells in in_cape.items():
+        advice = re.search(rf"Piece {letter} has {len(cells)} cells, and (.*?)\.", words)[1]
+        assert turned(cells, CLOCKWISE_TURNS[advice]) == turned(in_square[letter], 0)
+
+
+kinds = list(itertools.product([2, 3], ["no", "yes"], ["no", "yes"]))
+for seed, (size, kind) in enumerate(itertools.product([5, 6, 7, 8, 9], kinds)):
+    check(seed, size, *kind)
+
+# The largest size, with the most extreme seeds.
+check(2**63 - 1, 16, 2, "no", "no")
+check(-(2**63), 16, 3, "yes", "yes")
