@@ -5,8 +5,9 @@ import ./grid { Cell }
 import ./moves { Move, Turn }
 import ./puzzles { Piece }
 
+// A smaller square has little room for jagged pieces, and the search slows sharply for a larger
+// one.
 pub type Side = Int where 5 <= it <= 16
-pub type PieceCount = Int where 2 <= it <= 3
 
 // A piece in the making. Its board shows where it lies in the cape.
 pub data Panel { move: Move, board: Board }
@@ -25,10 +26,12 @@ pub fn Trade.reversed(self) -> Trade { Trade { cell: @cell, from: @to, to: @from
 // There's room for two squares side by side, and a margin.
 pub fn empty_board(side: Side) -> Board { Board(2 * side + 2) }
 
-fn random_move(side: Side, is_striped: Bool, edit rng: Rng) -> Move {
+// The whole square would stay on the board, since a panel may come to own any of its cells.
+fn random_move(side: Side, turn: Turn, is_striped: Bool, edit rng: Rng) -> Move {
+  require not is_striped or Move { turn }.keeps_stripes()
+
+  far = Move { turn }.apply(Cell { x: side - 1, y: side - 1 })
   loop {
-    turn = Turn.all[rng.below(4)]
-    far = Move { turn }.apply(Cell { x: side - 1, y: side - 1 })
     dx = rng.between(1, side + 1) - min(far.x, 0)
     dy = rng.between(1, side + 1) - min(far.y, 0)
     move = Move { turn, dx, dy }
@@ -36,15 +39,16 @@ fn random_move(side: Side, is_striped: Bool, edit rng: Rng) -> Move {
   }
 }
 
-// Grows the panels from random cells until they fill the square, and gives each a random move.
-pub fn rough(side: Side, count: PieceCount, is_striped: Bool, edit rng: Rng) -> Layout {
+// Grows a panel for each turn from a random cell, until they fill the square, and slides each to a
+// random place.
+pub fn rough(side: Side, turns: [Turn], is_striped: Bool, edit rng: Rng) -> Layout {
   unowned = -1
   var layout = Layout { side, panels: [], owners: List.filled(side * side, unowned) }
   var frontier = List<(Cell, Int)>()
   cells = grid.Bounds { left: 0, top: 0, width: side, height: side }.cells()
-  for owner, seed in rng.sample(cells, count) {
+  for owner, seed in rng.sample(cells, turns.size) {
     layout.panels.push(Panel {
-      move: random_move(side, is_striped, edit rng),
+      move: random_move(side, turns[owner], is_striped, edit rng),
       board: empty_board(side),
     })
 

@@ -1,9 +1,9 @@
 import cli
 import io
 import random
-import ./layouts { PieceCount, Side }
+import ./layouts { Side }
 import ./sheets { Sheet }
-import ./tailor { Order }
+import ./tailor { Order, PieceCount }
 
 type Answer = yes | no
 

@@ -1,9 +1,12 @@
 // Makes puzzles. It cuts a square roughly, heaps the pieces together, and shifts the seams a cell
 // at a time until the pieces fit. It only proposes, and `puzzles.accept` decides.
 import random { Rng }
-import ./layouts { Layout, PieceCount, Side }
+import ./layouts { Layout, Side }
+import ./moves { Turn }
 import ./puzzles { Puzzle }
 import ./taste { Score }
+
+pub type PieceCount = Int where 2 <= it <= 3
 
 // The same order always gives the same puzzle.
 pub data Order { seed: Int, side: Side, piece_count: PieceCount, has_hole: Bool, is_striped: Bool }
@@ -20,8 +23,9 @@ const max_attempts = 5_000
 // Returns none if no attempt gave a puzzle.
 pub fn make(order: Order) -> Puzzle? {
   var rng = random.new(order.seed), shortlist = List<Scored<Puzzle>>()
+  turns = pick_turns(order, edit rng)
   for _ in 0..max_attempts {
-    if attempt(order, edit rng) is some(found) { shortlist.push(found) }
+    if attempt(order, turns, edit rng) is some(found) { shortlist.push(found) }
     if shortlist.size == shortlist_size { break }
   }
 
@@ -29,8 +33,25 @@ pub fn make(order: Order) -> Puzzle? {
   best.item
 }
 
-fn attempt(order: Order, edit rng: Rng) -> Scored<Puzzle>? {
-  rough = promising_cut(order, edit rng)
+// The first piece is never turned, which makes the key easier to follow.
+fn pick_turns(order: Order, edit rng: Rng) -> List<Turn> {
+  choices = turn_choices(order.piece_count, order.is_striped)
+  List.filled_by(order.piece_count, at => if at == 0 {
+    Turn.unturned
+  } else {
+    choices[rng.below(choices.size)]
+  })
+}
+
+// Two pieces with a turn between them seldom have just one answer, unless it's an obvious one.
+table turn_choices(count: PieceCount, is_striped: Bool) -> List<Turn> {
+  2 | _     => [:unturned]
+  _ | true  => [:unturned, :half]
+  _ | false => [:unturned, :quarter, :half, :three_quarters]
+}
+
+fn attempt(order: Order, turns: [Turn], edit rng: Rng) -> Scored<Puzzle>? {
+  rough = promising_cut(order, turns, edit rng)
   fitted = try fit(rough.item, order, edit rng)
   puzzle = puzzles.accept(order.side, fitted.item.pieces(), order.is_striped) catch flaw {
     match flaw {
@@ -52,15 +73,15 @@ fn score_of(layout: Layout, order: Order) -> Score {
   taste.score(order.side, pieces, cape.measure(), order.has_hole)
 }
 
-fn rough_cut(order: Order, edit rng: Rng) -> Scored<Layout> {
-  layout = layouts.rough(order.side, order.piece_count, order.is_striped, edit rng)
+fn rough_cut(order: Order, turns: [Turn], edit rng: Rng) -> Scored<Layout> {
+  layout = layouts.rough(order.side, turns, order.is_striped, edit rng)
   Scored { score: score_of(layout, order), item: layout }
 }
 
-fn promising_cut(order: Order, edit rng: Rng) -> Scored<Layout> {
-  var best = rough_cut(order, edit rng)
+fn promising_cut(order: Order, turns: [Turn], edit rng: Rng) -> Scored<Layout> {
+  var best = rough_cut(order, turns, edit rng)
   for _ in 1..rough_cuts_per_attempt {
-    next = rough_cut(order, edit rng)
+    next = rough_cut(order, turns, edit rng)
     if next.score.cost() < best.score.cost() { best = next }
   }
 

@@ -22,6 +22,7 @@ test "fills every kind of order, with big and jagged pieces" {
   expect puzzle.side == side and puzzle.cape.size == side * side
   expect puzzle.pieces.size == order.piece_count and puzzle.is_striped == order.is_striped
   expect grid.hole_count(puzzle.cape) == if order.has_hole { 1 } else { 0 }
+  expect puzzle.pieces[0].move.turn == :unturned
   for piece in puzzle.pieces {
     expect corner_count(piece.in_square, side) >= 8
     expect piece.in_square.size >= side * side / (2 * order.piece_count)
@@ -33,4 +34,14 @@ test "a seed repeats its puzzle, and another seed gives another" {
   cape = make(order)?.cape
   expect make(order)?.cape == cape
   expect make(Order { ..order, seed: 2 })?.cape != cape
+}
+
+test "three-piece puzzles use every turn" {
+  turns = List.filled_by(16, seed => {
+    order = Order { seed, side: 5, piece_count: 3, has_hole: false, is_striped: false }
+    puzzle = make(order) else panic("no puzzle")
+    puzzle.pieces[1].move.turn
+  })
+
+  expect Set.of(turns) == Set.of(Turn.all)
 }

@@ -9,6 +9,9 @@ pub data Score { faults: Int, dullness: Int }
 // A rectangle has four corners, and an L has six.
 const min_piece_corners = 8
 
+// A straight seam across the cape hides at most four of the pieces' corners.
+const min_hidden_corners = 8
+
 // Puts both on one scale, so that a search can pass through a fault on its way to something better.
 pub fn Score.cost(self) -> Int { 10 * @faults + @dullness }
 
@@ -16,8 +19,12 @@ pub fn score(side: Int, pieces: [Measures], cape: Measures, has_hole: Bool) -> S
   fair_share = side * side / pieces.size
   overlap = side * side - cape.area
   wrong_holes = (cape.parts_less_holes - if has_hole { 0 } else { 1 }).abs()
-  faults =
-    overlap + cape.pinches + 2 * wrong_holes + pieces.sum(piece => piece_faults(piece, fair_share))
+  too_straight = max(min_hidden_corners - hidden_corners(pieces, cape), 0) / 2
+  faults = overlap
+    + cape.pinches
+    + 2 * wrong_holes
+    + too_straight
+    + pieces.sum(piece => piece_faults(piece, fair_share))
   Score { faults, dullness: dullness(side, pieces, cape) }
 }
 
@@ -28,15 +35,18 @@ fn piece_faults(piece: Measures, fair_share: Int) -> Int {
   missing_area + missing_steps + holes + piece.pinches
 }
 
+fn hidden_corners(pieces: [Measures], cape: Measures) -> Int {
+  pieces.sum(piece => piece.corners) - cape.corners
+}
+
 fn dullness(side: Int, pieces: [Measures], cape: Measures) -> Int {
   sprawl = max(cape.perimeter - 5 * side, 0)
   raggedness = cape.narrow_cells + max(cape.corners - 2 * side, 0) / 2
   flimsiness = pieces.sum(piece => piece.narrow_cells)
 
   // Whatever the cape hides of the pieces' outlines is left for the solver to find.
-  hidden_corners = pieces.sum(piece => piece.corners) - cape.corners
   hidden_edges = pieces.sum(piece => piece.perimeter) - cape.perimeter
-  giveaways = max(side * pieces.size - hidden_corners, 0)
+  giveaways = max(side * pieces.size - hidden_corners(pieces, cape), 0)
     + max(side * (2 * pieces.size - 1) - hidden_edges, 0)
 
   2 * (sprawl + raggedness) + flimsiness + giveaways

@@ -14,6 +14,10 @@ test "an overlap, a scrap and a plain L are faults" {
   expect faults(Measures { ..piece, corners: 6 }, cape) > 0
 }
 
+test "a straight seam across the cape is a fault" {
+  expect faults(piece, Measures { ..cape, corners: 24 }) > 0
+}
+
 test "a hole is a fault unless it was asked for" {
   holed = Measures { ..cape, parts_less_holes: 0 }
   expect faults(piece, holed, has_hole: true) == 0
