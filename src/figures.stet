@@ -91,9 +91,10 @@ fn View.top_left(self, cell: Cell) -> (Int, Int) { (@x + cell.x * @unit, @y + ce
 
 fn View.piece(self, shape: Shape, marking: Marking) -> Html {
   (x, y) = @top_left(label_cell(shape))
+  size = min(@unit * 5 / 4, 26)
   """
     <g class="piece">{@cloth(shape, marking.dye)}
-    <text x="{x + @unit / 2}" y="{y + @unit * 3 / 4}" font-size="{@unit * 3 / 4}"
+    <text x="{x + @unit / 2}" y="{y + @unit / 2 + size / 3}" font-size="{size}"
       font-weight="bold">{marking.letter}</text></g>
     """
 }
