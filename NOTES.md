@@ -13,3 +13,15 @@
 4. Any stripes line up in both arrangements.
 5. Each piece is one piece of cloth, and so is the cape, which is never just the square again.
 6. The key shows the puzzle's own pieces, each with one color and letter in both arrangements.
+
+## Other rules
+- A three-piece puzzle may have other three-piece answers than the key's, even plainer ones.
+- A shortcut counts even if its pieces would be loose scraps, so a few fair puzzles are rejected too.
+- Piece A is never turned, and in a two-piece puzzle both pieces only slide.
+- A piece has at least eight corners, no hole, and about three fifths of an even share or more.
+- The square can't be laid over more than seven eighths of the cape.
+- A cape has at most one hole, and never touches itself at just a corner.
+- Stripes are level, and lie on every other row.
+- Different seeds can give the same puzzle, most often with two pieces and a small square.
+- The command exits with 2 for a bad option, and with 1 if it can't write, or if 5,000 attempts give
+  no puzzle. `--out` replaces a file that's already there.
