@@ -23,6 +23,23 @@ test "only the edge of the cloth gets a heavy line" {
   expect svg.contains(`d="M0 0h10M0 10h10M0 0v10M10 0h10M10 10h10M20 0v10"`)
 }
 
+test "a heavy line runs just where cloth meets no cloth, however narrow the gap" (
+  marks: [Bool; 16],
+) {
+  shape = grid.square(4).filter(cell => marks[cell.y * 4 + cell.x])
+  svg = View { x: 0, y: 0, unit: 10, is_striped: false }.cloth(shape, uncut_cloth).text()
+  var line_count = 0
+  for cell in grid.square(5) {
+    has_top = shape.has(cell) != shape.has(cell.offset(0, -1))
+    has_left = shape.has(cell) != shape.has(cell.offset(-1, 0))
+    expect svg.contains("M{cell.x * 10} {cell.y * 10}h10") == has_top
+    expect svg.contains("M{cell.x * 10} {cell.y * 10}v10") == has_left
+    line_count += [has_top, has_left].count(is_drawn => is_drawn)
+  }
+
+  expect svg.count("M") == line_count
+}
+
 test "a letter lies on its piece, even if the piece's middle doesn't" {
   expect label_cell(shape_of("#...# #...# #####")) == Cell { x: 2, y: 2 }
 }

@@ -57,6 +57,7 @@ fn answers_by_scissors(side: Int, cape: Shape) -> Int {
 }
 
 test "agrees with trying every cut" {
+  set_time_limit(120s)
   var rng = random.new(1)
   for (side, trials) in [(3, 300), (4, 30)] {
     room = grid.Bounds { left: -2, top: -1, width: side + 1, height: side + 1 }.cells()

@@ -1,11 +1,13 @@
 #!/usr/bin/env python3
 """Reads the built program's SVG back, and checks the rules against what's really drawn."""
+import functools
 import itertools
 import os
 import re
 import subprocess
 import xml.etree.ElementTree as xml
 
+INK = "#33281f"
 CLOCKWISE_TURNS = {
     "stays the same way up": 0,
     "takes a quarter turn clockwise": 1,
@@ -18,16 +20,60 @@ def box(rect):
     return [int(rect.get(name)) for name in ("x", "y", "width")]
 
 
+@functools.cache
+def grid_of(figure):
+    """Returns a figure's left edge, its top edge and the size of its cells."""
+    return [min(column) for column in zip(*map(box, figure.findall(".//{*}rect")))]
+
+
 def cell_at(element, figure):
     """Returns the cell that an element lies in, counting from the figure's top left."""
-    left, top, unit = map(min, zip(*map(box, figure.findall(".//{*}rect"))))
+    left, top, unit = grid_of(figure)
     return (int(element.get("x")) - left) // unit, (int(element.get("y")) - top) // unit
+
+
+def point_at(x, y, figure):
+    left, top, unit = grid_of(figure)
+    assert (x - left) % unit == (y - top) % unit == 0, "a point is off the grid"
+    return (x - left) // unit, (y - top) // unit
 
 
 def colors(group, figure):
     rects = group.findall(".//{*}rect")
-    cells = {cell_at(rect, figure): rect.get("fill") for rect in rects}
+    assert all(rect.get("height") == rect.get("width") for rect in rects), "a cell is stretched"
+    cells = {point_at(*box(rect)[:2], figure): rect.get("fill") for rect in rects}
     assert len(cells) == len(rects), "cells overlap"
+    return cells
+
+
+def cut_lines(group, figure):
+    """Returns a group's heavy lines, each as the pair of cells that it runs between."""
+    grid, path = [child for child in group if not child.tag.endswith("text")]
+    assert path.tag.endswith("path"), "the cells are painted over the cut lines"
+    assert set(path.attrib) == {"d", "fill", "stroke", "stroke-width", "stroke-linecap"}
+    assert path.get("fill") == "none" and path.get("stroke") == grid.get("stroke") == INK
+    assert float(path.get("stroke-width")) >= 2 * float(grid.get("stroke-width", 1))
+    assert 0 < float(grid.get("stroke-opacity")) <= 0.5, "the grid is missing, or looks like cuts"
+
+    stroke = r"M(\d+) (\d+)([hv])(\d+)"
+    assert re.fullmatch(f"({stroke})*", path.get("d"))
+    lines = set()
+    for from_x, from_y, direction, length in re.findall(stroke, path.get("d")):
+        assert int(length) == grid_of(figure)[2]
+        x, y = point_at(int(from_x), int(from_y), figure)
+        lines.add(frozenset([(x, y), (x, y - 1) if direction == "h" else (x - 1, y)]))
+    return lines
+
+
+def neighbors(x, y):
+    return {(x + 1, y), (x - 1, y), (x, y + 1), (x, y - 1)}
+
+
+def read_cloth(group, figure):
+    """Checks that cutting along a group's heavy lines frees just its cells, and returns those."""
+    cells = colors(group, figure)
+    edge = {frozenset([cell, near]) for cell in cells for near in neighbors(*cell) - cells.keys()}
+    assert cut_lines(group, figure) == edge, "the cut lines aren't the edge of the cloth"
     return cells
 
 
@@ -44,7 +90,7 @@ def part_count(cells):
         count += 1
         pending = [unseen.pop()]
         for x, y in pending:
-            near = unseen & {(x + 1, y), (x - 1, y), (x, y + 1), (x, y - 1)}
+            near = unseen & neighbors(x, y)
             unseen -= near
             pending += near
     return count
@@ -64,12 +110,12 @@ def check_stripes(cells, is_striped, first_dark_row=None):
 
 def read_pieces(key, uncut, is_striped):
     """Checks that the key's pieces make the riddle's shape, and returns them by letter."""
-    whole = colors(uncut, uncut)
+    whole = read_cloth(uncut, uncut)
     assert colors(key, key).keys() == whole.keys(), "the key isn't this puzzle's"
     dark_row = check_stripes(whole, is_striped)
     pieces = {}
     for group in key:
-        cells, label = colors(group, key), group.find("{*}text")
+        cells, label = read_cloth(group, key), group.find("{*}text")
         assert part_count(cells) == 1 and cell_at(label, key) in cells
         check_stripes(cells, is_striped, dark_row)
         pieces[label.text] = cells
