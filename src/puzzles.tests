@@ -47,3 +47,22 @@ test "rejects a piece or a cape that isn't one piece of cloth" {
 }
 
 expect accept(3, cut("aaa aaa aaa", [Move {}]), false) fails :wrong_piece_count
+
+// Cuts a square in two, and moves the cells for which `is_moved` is true.
+fn halves(side: Int, move: Move, is_moved: fn(Cell) -> Bool) -> List<Piece> {
+  moved = grid.square(side).filter(is_moved)
+  [Piece(grid.square(side).difference(moved), Move {}), Piece(moved, move)]
+}
+
+test "at every side that the command makes, two pieces need to have just one answer" {
+  set_time_limit(120s)
+  side = each(5..=16)
+
+  // The bottom row can be put back either way round.
+  row = halves(side, Move { dx: 2 }, cell => cell.y == side - 1)
+  expect accept(side, row, is_striped: false) fails :easier_way
+
+  stairs =
+    halves(side, Move { dx: 2, dy: -1 }, cell => cell.x + cell.y >= side or cell.y == side - 1)
+  expect accept(side, stairs, is_striped: false) succeeds
+}

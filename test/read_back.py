@@ -7,6 +7,8 @@ import re
 import subprocess
 import xml.etree.ElementTree as xml
 
+from two_pieces import count_answers
+
 INK = "#33281f"
 CLOCKWISE_TURNS = {
     "stays the same way up": 0,
@@ -141,6 +143,7 @@ def check(seed, size, count, hole, stripes):
     table = set(itertools.product(range(-1, 3 * size + 1), repeat=2))
     assert part_count(cloth) == 1
     assert part_count(table - cloth) == (2 if hole == "yes" else 1)
+    assert count_answers(set(cloth), size) == (1 if count == 2 else 0), "there's an easier way"
 
     in_cape = read_pieces(cape_key, cape, stripes == "yes")
     in_square = read_pieces(square_key, square, stripes == "yes")
@@ -149,6 +152,14 @@ def check(seed, size, count, hole, stripes):
         advice = re.search(rf"Piece {letter} has {len(cells)} cells, and (.*?)\.", words)[1]
         assert turned(cells, CLOCKWISE_TURNS[advice]) == turned(in_square[letter], 0)
 
+
+def rectangle(width, height):
+    return set(itertools.product(range(width), range(height)))
+
+
+# The solver does find easier ways: no cut at all, a square in halves, and the old staircase.
+assert count_answers(rectangle(5, 5), 5) == count_answers(rectangle(12, 3), 6) == 2
+assert count_answers(rectangle(9, 4), 6) > 0 and count_answers(rectangle(18, 2), 6) == 0
 
 kinds = list(itertools.product([2, 3], ["no", "yes"], ["no", "yes"]))
 for seed, (size, kind) in enumerate(itertools.product([5, 6, 7, 8, 9], kinds)):
