@@ -6,6 +6,7 @@ import os
 import re
 import subprocess
 import xml.etree.ElementTree as xml
+from collections import Counter
 
 from two_pieces import count_answers
 
@@ -124,37 +125,84 @@ def read_pieces(key, uncut, is_striped):
     return pieces
 
 
+def rectangle(width, height):
+    return set(itertools.product(range(width), range(height)))
+
+
+def hole_count(cells):
+    left, top = map(min, zip(*cells))
+    right, bottom = map(max, zip(*cells))
+    table = set(itertools.product(range(left - 1, right + 2), range(top - 1, bottom + 2)))
+    return part_count(table - set(cells)) - 1
+
+
+def around_each_point(cells):
+    """Says which of the four cells around each point of the grid are cloth, going clockwise."""
+    clockwise = [(0, 0), (1, 0), (1, 1), (0, 1)]
+    points = {(x - dx, y - dy) for x, y in cells for dx, dy in clockwise}
+    return [[int((x + dx, y + dy) in cells) for dx, dy in clockwise] for x, y in points]
+
+
+def check_cape(cloth, size, count, has_hole):
+    assert part_count(cloth) == 1 and hole_count(cloth) == (1 if has_hole else 0)
+    pinches = [[1, 0, 1, 0], [0, 1, 0, 1]]
+    assert not any(four in pinches for four in around_each_point(cloth)), "the cape is pinched"
+    assert count_answers(cloth, size) == (1 if count == 2 else 0), "there's an easier way"
+
+    covered = Counter((x - dx, y - dy) for x, y in cloth for dx, dy in rectangle(size, size))
+    assert max(covered.values()) <= len(cloth) * 7 / 8, "the cape is nearly the square"
+
+
+def check_piece(cells, even_share):
+    assert sum(sum(four) % 2 for four in around_each_point(cells)) >= 8, "a piece is too plain"
+    assert hole_count(cells) == 0 and len(cells) >= even_share * 3 // 5
+
+
+def check_page(page):
+    """Checks that the figures share a scale, lie on the page and don't cover one another."""
+    taken, units = [], set()
+    for block in page.findall("{*}g"):
+        drop = int(re.fullmatch(r"translate\(0 (\d+)\)", block.get("transform"))[1])
+        assert not block.findall(".//*[@transform]"), "a figure is moved or flipped as it's drawn"
+        for figure in block.findall("{*}g"):
+            xs, ys, sizes = zip(*map(box, figure.findall(".//{*}rect")))
+            units.update(sizes)
+            left, right = min(xs), max(xs) + sizes[0]
+            top, bottom = drop + min(ys), drop + max(ys) + sizes[0]
+            assert 0 < left and right < int(page.get("width"))
+            assert 0 < top and bottom < int(page.get("height"))
+            assert all(left > beside or top > above for beside, above in taken), "figures overlap"
+            taken.append((right, bottom))
+    assert len(taken) == 4 and len(units) == 1, "the figures differ in scale"
+
+
 def check(seed, size, count, hole, stripes):
     options = f"--seed {seed} --size {size} --pieces {count} --hole {hole} --stripes {stripes}"
     print(options, flush=True)
     page = xml.fromstring(subprocess.check_output([os.environ["PROGRAM"], *options.split()]))
+    check_page(page)
     words = "".join(page.itertext())
-    assert options in words and ("a hole" in words) == (hole == "yes")
-
-    boxes = [box(rect) for rect in page.findall("{*}g//{*}rect")]
-    assert len({unit for _, _, unit in boxes}) == 1, "the figures differ in scale"
-    assert all(0 < x < int(page.get("width")) - unit for x, _, unit in boxes)
+    assert options in words and f"a square, {size} by {size}." in words
+    assert f"just {'two' if count == 2 else 'three'} pieces" in words
+    assert ("a hole" in words) == (hole == "yes")
+    assert ("stripes must line up" in words) == (stripes == "yes")
 
     cape, cape_key = page.findall(".//*[@class='cape']")
     square, square_key = page.findall(".//*[@class='square']")
-    assert colors(square, square).keys() == set(itertools.product(range(size), repeat=2))
-
-    cloth = colors(cape, cape).keys()
-    table = set(itertools.product(range(-1, 3 * size + 1), repeat=2))
-    assert part_count(cloth) == 1
-    assert part_count(table - cloth) == (2 if hole == "yes" else 1)
-    assert count_answers(set(cloth), size) == (1 if count == 2 else 0), "there's an easier way"
+    assert colors(square, square).keys() == rectangle(size, size)
+    check_cape(set(colors(cape, cape)), size, count, hole == "yes")
 
     in_cape = read_pieces(cape_key, cape, stripes == "yes")
     in_square = read_pieces(square_key, square, stripes == "yes")
     assert list(in_cape) == list(in_square) == list("ABC"[:count])
+    dyes = [color for cells in in_cape.values() for color in set(cells.values())]
+    assert len(dyes) == len(set(dyes)), "two pieces share a color"
     for letter, cells in in_cape.items():
+        check_piece(cells, size * size // count)
         advice = re.search(rf"Piece {letter} has {len(cells)} cells, and (.*?)\.", words)[1]
         assert turned(cells, CLOCKWISE_TURNS[advice]) == turned(in_square[letter], 0)
-
-
-def rectangle(width, height):
-    return set(itertools.product(range(width), range(height)))
+        if letter == "A" or count == 2:
+            assert CLOCKWISE_TURNS[advice] == 0
 
 
 # The solver does find easier ways: no cut at all, a square in halves, and the old staircase.
