@@ -12,6 +12,8 @@ pub fn Cell.offset(self, dx: Int, dy: Int) -> Cell { Cell { x: @x + dx, y: @y + 
 
 // The cells that share an edge with this one.
 pub fn Cell.neighbors(self) -> [Cell; 4] {
+  claim every cell: Cell { result.has(cell) == share_an_edge(self, cell) }
+
   [@offset(0, -1), @offset(1, 0), @offset(0, 1), @offset(-1, 0)]
 }
 
@@ -52,18 +54,112 @@ pub fn bounds(shape: Shape) -> Bounds {
   Bounds { left, top, width: right - left + 1, height: bottom - top + 1 }
 }
 
-// Splits a shape into the parts that it would fall into. Touching at a corner doesn't hold cloth
-// together.
-pub fn parts(shape: Shape) -> List<Shape> {
-  var found = List<Shape>()
-  for start in shape {
-    if found.any(part => part.has(start)) { continue }
-    var part = Set.of([start]), pending: List<Cell> = [start]
-    while pending.pop() is some(cell) {
-      for next in cell.neighbors() {
-        if shape.has(next) and part.add(next) { pending.push(next) }
+// Touching at a corner doesn't hold cloth together.
+pub spec fn share_an_edge(a: Cell, b: Cell) -> Bool { (a.x - b.x).abs() + (a.y - b.y).abs() == 1 }
+
+// Nothing holds the shape's cells that are in `part` to those that aren't.
+pub spec fn comes_away(part: Shape, shape: Shape) -> Bool {
+  every cell in shape {
+    every next in shape {
+      if part.has(cell) and share_an_edge(cell, next) { part.has(next) }
+    }
+  }
+}
+
+// Whatever comes away without a cut is all of the shape, or none of it.
+pub spec fn is_one_piece(shape: Shape) -> Bool {
+  (any cell: Cell { shape.has(cell) }) and every part: Shape {
+    if comes_away(part, shape) {
+      every a in shape {
+        every b in shape { part.has(a) == part.has(b) }
       }
     }
+  }
+}
+
+// One of the parts that a shape would fall into.
+pub spec fn is_part(part: Shape, shape: Shape) -> Bool {
+  (every cell in part { shape.has(cell) }) and is_one_piece(part) and comes_away(part, shape)
+}
+
+proof fn grows_in_one_piece(before: Shape, after: Shape, cell: Cell, next: Cell) {
+  require is_one_piece(before), before.has(cell), share_an_edge(cell, next)
+  require every each in before { after.has(each) }
+  require every each in after { before.has(each) or each == next }
+  claim is_one_piece(after)
+
+  prove every part: Shape {
+    if comes_away(part, after) {
+      every each in after { part.has(each) == part.has(cell) }
+    }
+  } by {
+    prove comes_away(part, before)
+  }
+}
+
+// Two parts that share a cell are the same part.
+proof fn parts_never_cross(one: Shape, other: Shape, shape: Shape) {
+  require is_part(one, shape), is_part(other, shape)
+  claim every a in one {
+    every b in one { other.has(a) == other.has(b) }
+  }
+
+  prove comes_away(other, one)
+}
+
+fn part_around(start: Cell, shape: Shape) -> Shape {
+  proved require shape.has(start)
+  claim result.has(start) and is_part(result, shape)
+
+  var part = Set.of([start]), pending: List<Cell> = [start]
+  while pending.pop() is some(cell) {
+    invariant part.has(start) and every each in part { shape.has(each) }
+    invariant every each in pending { part.has(each) }
+    invariant is_one_piece(part)
+    invariant every done in part {
+      every next in shape {
+        if share_an_edge(done, next) { part.has(next) or pending.has(done) }
+      }
+    }
+
+    around = cell.neighbors()
+    for at, next in around {
+      invariant every seen in around[..at] { part.has(seen) or not shape.has(seen) }
+      invariant every done in part {
+        every other in shape {
+          if share_an_edge(done, other) { part.has(other) or pending.has(done) or done == cell }
+        }
+      }
+
+      spec before = part
+      if shape.has(next) and part.add(next) { pending.push(next) }
+      proof grows_in_one_piece(before, part, cell, next)
+    }
+  }
+
+  part
+}
+
+// Splits a shape into the parts that it would fall into.
+pub fn parts(shape: Shape) -> List<Shape> {
+  claim every part in result { is_part(part, shape) }
+  claim every cell in shape { result.count(part => part.has(cell)) == 1 }
+
+  var found = List<Shape>()
+  for start in shape {
+    invariant every part in found { is_part(part, shape) }
+    invariant every cell in shape { found.count(part => part.has(cell)) <= 1 }
+    invariant every cell in shape { _rest.has(cell) or found.count(part => part.has(cell)) == 1 }
+
+    if found.any(part => part.has(start)) { continue }
+    part = part_around(start, shape)
+    prove every other in found {
+      every cell in part { not other.has(cell) }
+    } by {
+      parts_never_cross(part, other, shape)
+    }
+
+    prove every cell in part { found.count(other => other.has(cell)) == 0 }
 
     found.push(part)
   }
@@ -71,7 +167,11 @@ pub fn parts(shape: Shape) -> List<Shape> {
   found
 }
 
-pub fn is_connected(shape: Shape) -> Bool { parts(shape).size == 1 }
+pub fn is_connected(shape: Shape) -> Bool {
+  claim result == is_one_piece(shape)
+
+  parts(shape).size == 1
+}
 
 pub fn hole_count(shape: Shape) -> Int {
   require not shape.is_empty()
