@@ -58,7 +58,7 @@ pub fn bounds(shape: Shape) -> Bounds {
 pub spec fn share_an_edge(a: Cell, b: Cell) -> Bool { (a.x - b.x).abs() + (a.y - b.y).abs() == 1 }
 
 // Nothing holds the shape's cells that are in `part` to those that aren't.
-pub spec fn comes_away(part: Shape, shape: Shape) -> Bool {
+pub spec fn comes_away(part: [Cell], shape: Shape) -> Bool {
   every cell in shape {
     every next in shape {
       if part.has(cell) and share_an_edge(cell, next) { part.has(next) }
@@ -68,7 +68,7 @@ pub spec fn comes_away(part: Shape, shape: Shape) -> Bool {
 
 // Whatever comes away without a cut is all of the shape, or none of it.
 pub spec fn is_one_piece(shape: Shape) -> Bool {
-  (any cell: Cell { shape.has(cell) }) and every part: Shape {
+  (any cell: Cell { shape.has(cell) }) and every part: List<Cell> {
     if comes_away(part, shape) {
       every a in shape {
         every b in shape { part.has(a) == part.has(b) }
@@ -79,7 +79,7 @@ pub spec fn is_one_piece(shape: Shape) -> Bool {
 
 // One of the parts that a shape would fall into.
 pub spec fn is_part(part: Shape, shape: Shape) -> Bool {
-  (every cell in part { shape.has(cell) }) and is_one_piece(part) and comes_away(part, shape)
+  (every cell in part { shape.has(cell) }) and is_one_piece(part) and comes_away(part.keys(), shape)
 }
 
 proof fn grows_in_one_piece(before: Shape, after: Shape, cell: Cell, next: Cell) {
@@ -88,7 +88,7 @@ proof fn grows_in_one_piece(before: Shape, after: Shape, cell: Cell, next: Cell)
   require every each in after { before.has(each) or each == next }
   claim is_one_piece(after)
 
-  prove every part: Shape {
+  prove every part: List<Cell> {
     if comes_away(part, after) {
       every each in after { part.has(each) == part.has(cell) }
     }
@@ -104,7 +104,7 @@ proof fn parts_never_cross(one: Shape, other: Shape, shape: Shape) {
     every b in one { other.has(a) == other.has(b) }
   }
 
-  prove comes_away(other, one)
+  prove comes_away(other.keys(), one)
 }
 
 fn part_around(start: Cell, shape: Shape) -> Shape {
@@ -170,7 +170,18 @@ pub fn parts(shape: Shape) -> List<Shape> {
 pub fn is_connected(shape: Shape) -> Bool {
   claim result == is_one_piece(shape)
 
-  parts(shape).size == 1
+  found = parts(shape)
+  prove if is_one_piece(shape) {
+    every part in found {
+      every cell in shape { part.has(cell) }
+    }
+  }
+
+  prove every cell in shape {
+    if is_one_piece(shape) { found.count(part => part.has(cell)) == found.size }
+  }
+
+  found.size == 1
 }
 
 pub fn hole_count(shape: Shape) -> Int {

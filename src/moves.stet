@@ -1,5 +1,5 @@
 // The ways to move a piece without lifting it off the table, and what they do to stripes.
-import ./grid { Cell, Shape }
+import ./grid { Cell, Shape, comes_away, is_one_piece, share_an_edge }
 
 // Turns are clockwise, about the cell (0, 0).
 pub type Turn = unturned | quarter | half | three_quarters
@@ -75,6 +75,40 @@ pub fn Move.apply_all(self, shape: Shape) -> Shape {
   claim @carries_all(shape, result)
 
   Set.of(shape.map(cell => @apply(cell)))
+}
+
+pub proof fn never_tears(move: Move, from: Shape, to: Shape) {
+  require move.carries_all(from, to), is_one_piece(from)
+  claim is_one_piece(to)
+
+  prove every part: List<Cell> {
+    if comes_away(part, to) {
+      every a in to {
+        every b in to { part.has(a) == part.has(b) }
+      }
+    }
+  } by {
+    source = from.keys().filter(cell => any spot in part { move.carries(cell, spot) })
+    prove every cell in from {
+      every spot in to {
+        if move.carries(cell, spot) { source.has(cell) == part.has(spot) }
+      }
+    }
+
+    prove every cell in from {
+      every next in from {
+        if source.has(cell) and share_an_edge(cell, next) { source.has(next) }
+      }
+    } by {
+      prove every spot in to {
+        every other in to {
+          if move.carries(cell, spot) and move.carries(next, other) { share_an_edge(spot, other) }
+        }
+      }
+    }
+
+    prove comes_away(source, from)
+  }
 }
 
 spec fn squared_distance(a: Cell, b: Cell) -> Int {

@@ -1,5 +1,5 @@
 // The rules of a puzzle. A Puzzle can only come from `accept`, so whatever is drawn has met them.
-import ./grid { Cell, Shape }
+import ./grid { Cell, Shape, is_one_piece }
 import ./moves { Move }
 import ./shortcuts
 
@@ -31,6 +31,11 @@ pub type Puzzle {
     every piece in @pieces { piece.move.keeps_stripes() }
   }
   claim if @pieces.size == 3 { shortcuts.needs_three_pieces(@square, @cape) }
+  claim every piece in @pieces {
+    is_one_piece(piece.in_square) and is_one_piece(piece.in_cape)
+  }
+  claim is_one_piece(@cape)
+  claim shortcuts.needs_a_cut(@square, @cape)
 
 pub type Flaw = wrong_piece_count | gap_or_overlap | falls_apart | broken_stripes | easier_way
 
@@ -65,11 +70,16 @@ pub fn accept(side: Int, pieces: [Piece], is_striped: Bool) -> Puzzle {
   if is_striped and not pieces.all(piece => piece.move.keeps_stripes()) { fail Flaw.broken_stripes }
   if has_easier_way(square, cape, pieces.size) { fail Flaw.easier_way }
 
+  prove every piece in pieces { is_one_piece(piece.in_cape) } by {
+    moves.never_tears(piece.move, piece.in_square, piece.in_cape)
+  }
+
   Puzzle { side, square, cape, pieces, is_striped }
 }
 
 fn has_easier_way(square: Shape, cape: Shape, piece_count: Int) -> Bool {
   claim if piece_count == 3 and not result { shortcuts.needs_three_pieces(square, cape) }
+  claim if not result { shortcuts.needs_a_cut(square, cape) }
 
   if piece_count == 2 { return not shortcuts.has_one_answer(square, cape) }
   not shortcuts.two_piece_ways(square, cape).is_empty()

@@ -35,10 +35,26 @@ pub spec fn needs_three_pieces(square: Shape, cape: Shape) -> Bool {
   }
 }
 
+spec fn misses(cape: Shape, move: Move, cell: Cell) -> Bool {
+  every spot in cape { not move.carries(cell, spot) }
+}
+
+spec fn fits_uncut(square: Shape, cape: Shape, move: Move) -> Bool {
+  every cell in square { not misses(cape, move, cell) }
+}
+
+// The cape isn't just the square again, however that's turned and slid.
+pub spec fn needs_a_cut(square: Shape, cape: Shape) -> Bool {
+  every move: Move { not fits_uncut(square, cape, move) }
+}
+
 // A way may be listed a second time, with its moves swapped.
 pub fn two_piece_ways(square: Shape, cape: Shape) -> List<Way> {
   require not square.is_empty()
   claim if result.is_empty() { needs_three_pieces(square, cape) }
+  claim every move: Move {
+    if fits_uncut(square, cape, move) { result.has(Way { first: move, second: move }) }
+  }
 
   // One of the pieces has this corner, and we may as well call that one the first.
   corner = square.key_at(0)
@@ -49,6 +65,10 @@ pub fn two_piece_ways(square: Shape, cape: Shape) -> List<Way> {
       every tried in firsts[..at] {
         every second: Move { is_hopeless(square, cape, tried, second) }
       }
+    }
+
+    invariant every tried in firsts[..at] {
+      if fits_uncut(square, cape, tried) { ways.has(Way { first: tried, second: tried }) }
     }
 
     ways.append(ways_with(square, cape, first))
@@ -71,6 +91,8 @@ fn ways_with(square: Shape, cape: Shape, first: Move) -> List<Way> {
     every second: Move { is_hopeless(square, cape, first, second) }
   }
 
+  claim if fits_uncut(square, cape, first) { result.has(Way { first, second: first }) }
+
   overhang = overhang_after(square, cape, first)
   stray = overhang.first() else return [Way { first, second: first }]
 
@@ -86,10 +108,6 @@ fn ways_with(square: Shape, cape: Shape, first: Move) -> List<Way> {
   }
 
   ways
-}
-
-spec fn misses(cape: Shape, move: Move, cell: Cell) -> Bool {
-  every spot in cape { not move.carries(cell, spot) }
 }
 
 // Lists the cells that would miss the cape if the whole square made this move.
@@ -127,6 +145,10 @@ fn Way.second_piece(self, square: Shape, cape: Shape, overhang: [Cell]) -> List<
 
 // Returns the second piece, unless these moves leave some cell free to go with either piece.
 fn Way.forced_cut(self, square: Shape, cape: Shape) -> List<Cell>? {
+  claim if @first == @second and fits_uncut(square, cape, @first) and not square.is_empty() {
+    result is none
+  }
+
   swapped = Way { first: @second, second: @first }
   piece = try @second_piece(square, cape, overhang_after(square, cape, @first))
   rest = try swapped.second_piece(square, cape, overhang_after(square, cape, @second))
@@ -136,6 +158,7 @@ fn Way.forced_cut(self, square: Shape, cape: Shape) -> List<Cell>? {
 // True if just one cut into two pieces does the job, and one piece doesn't.
 pub fn has_one_answer(square: Shape, cape: Shape) -> Bool {
   require not square.is_empty()
+  claim if result { needs_a_cut(square, cape) }
 
   var count = 0
   for way in two_piece_ways(square, cape) {
