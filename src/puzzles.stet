@@ -11,6 +11,8 @@ pub type Piece {
   claim @move.carries_all(@in_square, @in_cape)
 
 pub fn Piece.new(in_square: Shape, move: Move) -> Piece {
+  claim identical(result.in_square, in_square) and result.move == move
+
   Piece { in_square, move, in_cape: move.apply_all(in_square) }
 }
 
@@ -53,16 +55,37 @@ fn covers_exactly(parts: [Shape], whole: Shape) -> Bool {
     and whole.all(cell => parts.count(part => part.has(cell)) == 1)
 }
 
+fn cape_of(pieces: [Piece]) -> Shape {
+  claim every cell: Cell {
+    result.has(cell) == pieces.any(piece => piece.in_cape.has(cell))
+  }
+
+  var cape = Set<Cell>()
+  for piece in pieces { cape.add_all(piece.in_cape) }
+  cape
+}
+
 // Joins the pieces of a square into a cape, or fails with the reason that they make no puzzle.
 pub fn accept(side: Int, pieces: [Piece], is_striped: Bool) -> Puzzle {
   claim if succeeds { result.side == side and result.is_striped == is_striped }
+  claim if succeeds { identical(result.pieces, pieces) }
+
+  // Pieces are refused only for a flaw that they really have.
+  claim succeeds
+    or fails Flaw(flaw) and match flaw {
+      :wrong_piece_count => not (2 <= pieces.size <= 3)
+      :gap_or_overlap => not is_exact_cover(pieces.map(piece => piece.in_square), grid.square(side))
+        or not is_exact_cover(pieces.map(piece => piece.in_cape), cape_of(pieces))
+      :falls_apart => not is_one_piece(cape_of(pieces))
+        or any piece in pieces { not is_one_piece(piece.in_square) }
+      :broken_stripes => is_striped and any piece in pieces { not piece.move.keeps_stripes() }
+      :easier_way => has_easier_way(grid.square(side), cape_of(pieces), pieces.size)
+    }
 
   if not (2 <= pieces.size <= 3) { fail Flaw.wrong_piece_count }
 
   square = grid.square(side)
-  var cape = Set<Cell>()
-  for piece in pieces { cape.add_all(piece.in_cape) }
-
+  cape = cape_of(pieces)
   if not covers_exactly(pieces.map(piece => piece.in_square), square) { fail Flaw.gap_or_overlap }
   if not covers_exactly(pieces.map(piece => piece.in_cape), cape) { fail Flaw.gap_or_overlap }
   if not pieces.all(piece => grid.is_connected(piece.in_square)) { fail Flaw.falls_apart }
