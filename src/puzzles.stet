@@ -33,6 +33,7 @@ pub type Puzzle {
     every piece in @pieces { piece.move.keeps_stripes() }
   }
   claim if @pieces.size == 3 { shortcuts.needs_three_pieces(@square, @cape) }
+  claim if @pieces.size == 2 { shortcuts.has_four_answers_at_most(@square, @cape) }
   claim every piece in @pieces {
     is_one_piece(piece.in_square) and is_one_piece(piece.in_cape)
   }
@@ -102,6 +103,7 @@ pub fn accept(side: Int, pieces: [Piece], is_striped: Bool) -> Puzzle {
 
 fn has_easier_way(square: Shape, cape: Shape, piece_count: Int) -> Bool {
   claim if piece_count == 3 and not result { shortcuts.needs_three_pieces(square, cape) }
+  claim if piece_count == 2 and not result { shortcuts.has_four_answers_at_most(square, cape) }
   claim if not result { shortcuts.needs_a_cut(square, cape) }
 
   if piece_count == 2 { return not shortcuts.has_one_answer(square, cape) }

@@ -48,12 +48,20 @@ pub spec fn needs_a_cut(square: Shape, cape: Shape) -> Bool {
   every move: Move { not fits_uncut(square, cape, move) }
 }
 
+// No way that starts with this move is left out.
+spec fn lists_all_with(ways: [Way], square: Shape, cape: Shape, first: Move) -> Bool {
+  if fits_uncut(square, cape, first) { return ways.has(Way { first, second: first }) }
+  every second: Move {
+    ways.has(Way { first, second }) or is_hopeless(square, cape, first, second)
+  }
+}
+
 // A way may be listed a second time, with its moves swapped.
 pub fn two_piece_ways(square: Shape, cape: Shape) -> List<Way> {
   require not square.is_empty()
   claim if result.is_empty() { needs_three_pieces(square, cape) }
-  claim every move: Move {
-    if fits_uncut(square, cape, move) { result.has(Way { first: move, second: move }) }
+  claim every first: Move {
+    if not misses(cape, first, square.key_at(0)) { lists_all_with(result, square, cape, first) }
   }
 
   // One of the pieces has this corner, and we may as well call that one the first.
@@ -61,15 +69,7 @@ pub fn two_piece_ways(square: Shape, cape: Shape) -> List<Way> {
   firsts = moves.all_into(corner, cape)
   var ways = List<Way>()
   for at, first in firsts {
-    invariant if ways.is_empty() {
-      every tried in firsts[..at] {
-        every second: Move { is_hopeless(square, cape, tried, second) }
-      }
-    }
-
-    invariant every tried in firsts[..at] {
-      if fits_uncut(square, cape, tried) { ways.has(Way { first: tried, second: tried }) }
-    }
+    invariant every tried in firsts[..at] { lists_all_with(ways, square, cape, tried) }
 
     ways.append(ways_with(square, cape, first))
   }
@@ -87,11 +87,7 @@ pub fn two_piece_ways(square: Shape, cape: Shape) -> List<Way> {
 }
 
 fn ways_with(square: Shape, cape: Shape, first: Move) -> List<Way> {
-  claim if result.is_empty() {
-    every second: Move { is_hopeless(square, cape, first, second) }
-  }
-
-  claim if fits_uncut(square, cape, first) { result.has(Way { first, second: first }) }
+  claim lists_all_with(result, square, cape, first)
 
   overhang = overhang_after(square, cape, first)
   stray = overhang.first() else return [Way { first, second: first }]
@@ -99,8 +95,8 @@ fn ways_with(square: Shape, cape: Shape, first: Move) -> List<Way> {
   seconds = moves.all_into(stray, cape)
   var ways = List<Way>()
   for at, second in seconds {
-    invariant if ways.is_empty() {
-      every tried in seconds[..at] { is_hopeless(square, cape, first, tried) }
+    invariant every tried in seconds[..at] {
+      ways.has(Way { first, second: tried }) or is_hopeless(square, cape, first, tried)
     }
 
     way = Way { first, second }
@@ -113,8 +109,18 @@ fn ways_with(square: Shape, cape: Shape, first: Move) -> List<Way> {
 // Lists the cells that would miss the cape if the whole square made this move.
 fn overhang_after(square: Shape, cape: Shape, move: Move) -> List<Cell> {
   claim every cell in result { square.has(cell) and misses(cape, move, cell) }
+  claim result.is_empty() == fits_uncut(square, cape, move)
 
   square.keys().filter(cell => not cape.has(move.apply(cell)))
+}
+
+// In no packing can one of these cells make the first move.
+spec fn Way.needs_second_move(self, square: Shape, cape: Shape, cells: [Cell]) -> Bool {
+  every places: Map<Cell, Cell> {
+    if @explains(square, cape, places) {
+      every cell in cells { square.has(cell) and not @first.carries(cell, places[cell]) }
+    }
+  }
 }
 
 // Returns the cells that have to make the second move, or none if one of them would miss the cape.
@@ -122,14 +128,19 @@ fn overhang_after(square: Shape, cape: Shape, move: Move) -> List<Cell> {
 fn Way.second_piece(self, square: Shape, cape: Shape, overhang: [Cell]) -> List<Cell>? {
   proved require every cell in overhang { misses(cape, @first, cell) }
   claim if result is none { is_hopeless(square, cape, @first, @second) }
+  claim if result is some(piece) { @needs_second_move(square, cape, piece) }
+  claim if overhang.is_empty() { result is some(piece) and piece.is_empty() }
 
   var piece = List<Cell>()
   for stray in overhang {
+    invariant @needs_second_move(square, cape, piece)
+
     var cell = stray
     while square.has(cell) {
+      invariant @needs_second_move(square, cape, piece)
       invariant every places: Map<Cell, Cell> {
         if square.has(cell) and @explains(square, cape, places) {
-          @second.carries(cell, places[cell])
+          not @first.carries(cell, places[cell])
         }
       }
 
@@ -143,8 +154,21 @@ fn Way.second_piece(self, square: Shape, cape: Shape, overhang: [Cell]) -> List<
   piece
 }
 
+// In every packing, the cells of `piece` make just the second move, and the rest just the first.
+spec fn Way.forces(self, square: Shape, cape: Shape, piece: [Cell]) -> Bool {
+  every places: Map<Cell, Cell> {
+    if @explains(square, cape, places) {
+      every cell in square {
+        @second.carries(cell, places[cell]) == piece.has(cell)
+          and @first.carries(cell, places[cell]) != piece.has(cell)
+      }
+    }
+  }
+}
+
 // Returns the second piece, unless these moves leave some cell free to go with either piece.
 fn Way.forced_cut(self, square: Shape, cape: Shape) -> List<Cell>? {
+  claim if result is some(piece) { @forces(square, cape, piece) }
   claim if @first == @second and fits_uncut(square, cape, @first) and not square.is_empty() {
     result is none
   }
@@ -152,21 +176,65 @@ fn Way.forced_cut(self, square: Shape, cape: Shape) -> List<Cell>? {
   swapped = Way { first: @second, second: @first }
   piece = try @second_piece(square, cape, overhang_after(square, cape, @first))
   rest = try swapped.second_piece(square, cape, overhang_after(square, cape, @second))
-  if piece.size + rest.size == square.size { piece } else { none }
+  if square.all(cell => piece.has(cell) or rest.has(cell)) { piece } else { none }
+}
+
+// Every pair of moves that works is one of these, in some order, and works with just one cut.
+spec fn are_the_only_answers(ways: [Way], square: Shape, cape: Shape) -> Bool {
+  (every way in ways {
+    any piece: List<Cell> { way.forces(square, cape, piece) }
+  })
+    and every first: Move {
+      every second: Move {
+        is_hopeless(square, cape, first, second)
+          or ways.has(Way { first, second })
+          or ways.has(Way { first: second, second: first })
+      }
+    }
+}
+
+// One answer already makes four, since the finished square can lie any way up.
+pub spec fn has_four_answers_at_most(square: Shape, cape: Shape) -> Bool {
+  any ways: List<Way> { ways.size <= 4 and are_the_only_answers(ways, square, cape) }
 }
 
 // True if just one cut into two pieces does the job, and one piece doesn't.
 pub fn has_one_answer(square: Shape, cape: Shape) -> Bool {
   require not square.is_empty()
   claim if result { needs_a_cut(square, cape) }
+  claim if result { has_four_answers_at_most(square, cape) }
 
-  var count = 0
-  for way in two_piece_ways(square, cape) {
+  corner = square.key_at(0)
+  ways = two_piece_ways(square, cape)
+  var answers = List<Way>()
+  for at, way in ways {
+    invariant every answer in answers {
+      any piece: List<Cell> { answer.forces(square, cape, piece) }
+    }
+
+    invariant every tried in ways[..at] {
+      answers.has(tried) or tried.needs_second_move(square, cape, [corner])
+    }
+
+    invariant every tried in ways[..at] {
+      tried.first != tried.second or not fits_uncut(square, cape, tried.first)
+    }
+
     second_piece = way.forced_cut(square, cape) else return false
-    is_repeat = second_piece.has(square.key_at(0))
-    if not is_repeat { count += 1 }
+    is_repeat = second_piece.has(corner)
+    if not is_repeat { answers.push(way) }
   }
 
+  prove needs_a_cut(square, cape)
+  prove every first: Move {
+    every second: Move {
+      answers.has(Way { first, second })
+        or Way { first, second }.needs_second_move(square, cape, [corner])
+    }
+  }
+
+  prove are_the_only_answers(answers, square, cape)
+
   // An answer is found once for each way up that the finished square can lie.
-  count == 4
+  answers.size == 4
 }
