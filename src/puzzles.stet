@@ -80,7 +80,11 @@ pub fn accept(side: Int, pieces: [Piece], is_striped: Bool) -> Puzzle {
       :falls_apart => not is_one_piece(cape_of(pieces))
         or any piece in pieces { not is_one_piece(piece.in_square) }
       :broken_stripes => is_striped and any piece in pieces { not piece.move.keeps_stripes() }
-      :easier_way => has_easier_way(grid.square(side), cape_of(pieces), pieces.size)
+      :easier_way => if pieces.size == 3 {
+        not shortcuts.needs_three_pieces(grid.square(side), cape_of(pieces))
+      } else {
+        not shortcuts.has_one_answer(grid.square(side), cape_of(pieces))
+      }
     }
 
   if not (2 <= pieces.size <= 3) { fail Flaw.wrong_piece_count }
@@ -102,7 +106,7 @@ pub fn accept(side: Int, pieces: [Piece], is_striped: Bool) -> Puzzle {
 }
 
 fn has_easier_way(square: Shape, cape: Shape, piece_count: Int) -> Bool {
-  claim if piece_count == 3 and not result { shortcuts.needs_three_pieces(square, cape) }
+  claim if piece_count == 3 { result == not shortcuts.needs_three_pieces(square, cape) }
   claim if piece_count == 2 and not result { shortcuts.has_four_answers_at_most(square, cape) }
   claim if not result { shortcuts.needs_a_cut(square, cape) }
 

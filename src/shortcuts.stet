@@ -6,11 +6,13 @@
 import ./grid { Cell, Shape }
 import ./moves { Move }
 
+part proofs/shortcuts
+
 // How the two pieces move. If one piece will do, both moves are the same.
 pub data Way { first: Move, second: Move }
 
 // `places` gives each cell of the square a spot of its own in the cape.
-pub spec fn is_packing(square: Shape, cape: Shape, places: Map<Cell, Cell>) -> Bool {
+pub spec fn is_packing(square: Shape, cape: Shape, places: SpecMap<Cell, Cell>) -> Bool {
   (every cell in square { places.has(cell) and cape.has(places[cell]) }) and every cell in square {
     every other in square {
       if places[cell] == places[other] { cell == other }
@@ -19,14 +21,14 @@ pub spec fn is_packing(square: Shape, cape: Shape, places: Map<Cell, Cell>) -> B
 }
 
 // In a packing, each cell gets to its spot by one of the two moves.
-pub spec fn Way.explains(self, square: Shape, cape: Shape, places: Map<Cell, Cell>) -> Bool {
+pub spec fn Way.explains(self, square: Shape, cape: Shape, places: SpecMap<Cell, Cell>) -> Bool {
   is_packing(square, cape, places) and every cell in square {
     @first.carries(cell, places[cell]) or @second.carries(cell, places[cell])
   }
 }
 
 pub spec fn is_hopeless(square: Shape, cape: Shape, first: Move, second: Move) -> Bool {
-  every places: Map<Cell, Cell> { not Way { first, second }.explains(square, cape, places) }
+  every places: SpecMap<Cell, Cell> { not Way { first, second }.explains(square, cape, places) }
 }
 
 pub spec fn needs_three_pieces(square: Shape, cape: Shape) -> Bool {
@@ -59,7 +61,7 @@ spec fn lists_all_with(ways: [Way], square: Shape, cape: Shape, first: Move) -> 
 // A way may be listed a second time, with its moves swapped.
 pub fn two_piece_ways(square: Shape, cape: Shape) -> List<Way> {
   require not square.is_empty()
-  claim if result.is_empty() { needs_three_pieces(square, cape) }
+  claim result.is_empty() == needs_three_pieces(square, cape)
   claim every first: Move {
     if not misses(cape, first, square.key_at(0)) { lists_all_with(result, square, cape, first) }
   }
@@ -70,6 +72,7 @@ pub fn two_piece_ways(square: Shape, cape: Shape) -> List<Way> {
   var ways = List<Way>()
   for at, first in firsts {
     invariant every tried in firsts[..at] { lists_all_with(ways, square, cape, tried) }
+    invariant every way in ways { not is_hopeless(square, cape, way.first, way.second) }
 
     ways.append(ways_with(square, cape, first))
   }
@@ -88,9 +91,13 @@ pub fn two_piece_ways(square: Shape, cape: Shape) -> List<Way> {
 
 fn ways_with(square: Shape, cape: Shape, first: Move) -> List<Way> {
   claim lists_all_with(result, square, cape, first)
+  claim every way in result { not is_hopeless(square, cape, way.first, way.second) }
 
   overhang = overhang_after(square, cape, first)
-  stray = overhang.first() else return [Way { first, second: first }]
+  stray = overhang.first() else {
+    proof cut_works(Way { first, second: first }, square, cape, [])
+    return [Way { first, second: first }]
+  }
 
   seconds = moves.all_into(stray, cape)
   var ways = List<Way>()
@@ -98,6 +105,8 @@ fn ways_with(square: Shape, cape: Shape, first: Move) -> List<Way> {
     invariant every tried in seconds[..at] {
       ways.has(Way { first, second: tried }) or is_hopeless(square, cape, first, tried)
     }
+
+    invariant every way in ways { not is_hopeless(square, cape, way.first, way.second) }
 
     way = Way { first, second }
     if way.second_piece(square, cape, overhang) is not none { ways.push(way) }
@@ -108,7 +117,10 @@ fn ways_with(square: Shape, cape: Shape, first: Move) -> List<Way> {
 
 // Lists the cells that would miss the cape if the whole square made this move.
 fn overhang_after(square: Shape, cape: Shape, move: Move) -> List<Cell> {
-  claim every cell in result { square.has(cell) and misses(cape, move, cell) }
+  claim every cell: Cell {
+    result.has(cell) == (square.has(cell) and misses(cape, move, cell))
+  }
+
   claim result.is_empty() == fits_uncut(square, cape, move)
 
   square.keys().filter(cell => not cape.has(move.apply(cell)))
@@ -116,7 +128,7 @@ fn overhang_after(square: Shape, cape: Shape, move: Move) -> List<Cell> {
 
 // In no packing can one of these cells make the first move.
 spec fn Way.needs_second_move(self, square: Shape, cape: Shape, cells: [Cell]) -> Bool {
-  every places: Map<Cell, Cell> {
+  every places: SpecMap<Cell, Cell> {
     if @explains(square, cape, places) {
       every cell in cells { square.has(cell) and not @first.carries(cell, places[cell]) }
     }
@@ -126,19 +138,36 @@ spec fn Way.needs_second_move(self, square: Shape, cape: Shape, cells: [Cell]) -
 // Returns the cells that have to make the second move, or none if one of them would miss the cape.
 // The overhang has to, and each cell that does may take the spot of another, which then has to too.
 fn Way.second_piece(self, square: Shape, cape: Shape, overhang: [Cell]) -> List<Cell>? {
-  proved require every cell in overhang { misses(cape, @first, cell) }
-  claim if result is none { is_hopeless(square, cape, @first, @second) }
+  proved require every cell in square { overhang.has(cell) == misses(cape, @first, cell) }
+  claim (result is none) == is_hopeless(square, cape, @first, @second)
   claim if result is some(piece) { @needs_second_move(square, cape, piece) }
   claim if overhang.is_empty() { result is some(piece) and piece.is_empty() }
 
   var piece = List<Cell>()
-  for stray in overhang {
+  for at, stray in overhang {
+    invariant every done in overhang[..at] { piece.has(done) or not square.has(done) }
+    invariant every done in piece { not misses(cape, @second, done) }
+    invariant every done in piece {
+      every other in square {
+        if @takes_spot(cape, done, other) { piece.has(other) }
+      }
+    }
+
     invariant @needs_second_move(square, cape, piece)
 
     var cell = stray
     while square.has(cell) {
+      invariant every done in overhang[..at] { piece.has(done) or not square.has(done) }
+      invariant piece.has(stray) or cell == stray
+      invariant every done in piece { not misses(cape, @second, done) }
+      invariant every done in piece {
+        every other in square {
+          if @takes_spot(cape, done, other) { piece.has(other) or other == cell }
+        }
+      }
+
       invariant @needs_second_move(square, cape, piece)
-      invariant every places: Map<Cell, Cell> {
+      invariant every places: SpecMap<Cell, Cell> {
         if square.has(cell) and @explains(square, cape, places) {
           not @first.carries(cell, places[cell])
         }
@@ -151,12 +180,13 @@ fn Way.second_piece(self, square: Shape, cape: Shape, overhang: [Cell]) -> List<
     }
   }
 
+  proof cut_works(self, square, cape, piece)
   piece
 }
 
 // In every packing, the cells of `piece` make just the second move, and the rest just the first.
 spec fn Way.forces(self, square: Shape, cape: Shape, piece: [Cell]) -> Bool {
-  every places: Map<Cell, Cell> {
+  every places: SpecMap<Cell, Cell> {
     if @explains(square, cape, places) {
       every cell in square {
         @second.carries(cell, places[cell]) == piece.has(cell)
