@@ -1,4 +1,5 @@
 // Cells of an endless grid, and the shapes that they make.
+part proofs/grid
 
 // x grows to the right and y downward, as in SVG.
 pub data Cell { x: Int, y: Int }
@@ -17,11 +18,13 @@ pub fn Cell.neighbors(self) -> [Cell; 4] {
   [@offset(0, -1), @offset(1, 0), @offset(0, 1), @offset(-1, 0)]
 }
 
+pub spec fn Bounds.has(self, cell: Cell) -> Bool {
+  @left <= cell.x < @left + @width and @top <= cell.y < @top + @height
+}
+
 // Lists the cells row by row.
 pub fn Bounds.cells(self) -> List<Cell> {
-  claim every cell: Cell {
-    result.has(cell) == (@left <= cell.x < @left + @width and @top <= cell.y < @top + @height)
-  }
+  claim every cell: Cell { result.has(cell) == @has(cell) }
 
   var cells = List<Cell>()
   for y in @top..@top + @height {
@@ -41,6 +44,7 @@ pub fn square(side: Int) -> Shape {
 
 pub fn bounds(shape: Shape) -> Bounds {
   require not shape.is_empty()
+  claim every cell in shape { result.has(cell) }
 
   first = shape.key_at(0)
   var left = first.x, right = first.x, top = first.y, bottom = first.y
@@ -68,6 +72,7 @@ pub spec fn comes_away(part: [Cell], shape: Shape) -> Bool {
 
 // Whatever comes away without a cut is all of the shape, or none of it.
 pub spec fn is_one_piece(shape: Shape) -> Bool {
+  opaque
   (any cell: Cell { shape.has(cell) }) and every part: List<Cell> {
     if comes_away(part, shape) {
       every a in shape {
@@ -80,31 +85,6 @@ pub spec fn is_one_piece(shape: Shape) -> Bool {
 // One of the parts that a shape would fall into.
 pub spec fn is_part(part: Shape, shape: Shape) -> Bool {
   (every cell in part { shape.has(cell) }) and is_one_piece(part) and comes_away(part.keys(), shape)
-}
-
-proof fn grows_in_one_piece(before: Shape, after: Shape, cell: Cell, next: Cell) {
-  require is_one_piece(before), before.has(cell), share_an_edge(cell, next)
-  require every each in before { after.has(each) }
-  require every each in after { before.has(each) or each == next }
-  claim is_one_piece(after)
-
-  prove every part: List<Cell> {
-    if comes_away(part, after) {
-      every each in after { part.has(each) == part.has(cell) }
-    }
-  } by {
-    prove comes_away(part, before)
-  }
-}
-
-// Two parts that share a cell are the same part.
-proof fn parts_never_cross(one: Shape, other: Shape, shape: Shape) {
-  require is_part(one, shape), is_part(other, shape)
-  claim every a in one {
-    every b in one { other.has(a) == other.has(b) }
-  }
-
-  prove comes_away(other.keys(), one)
 }
 
 fn part_around(start: Cell, shape: Shape) -> Shape {
@@ -143,7 +123,9 @@ fn part_around(start: Cell, shape: Shape) -> Shape {
 // Splits a shape into the parts that it would fall into.
 pub fn parts(shape: Shape) -> List<Shape> {
   claim every part in result { is_part(part, shape) }
-  claim every cell in shape { result.count(part => part.has(cell)) == 1 }
+  claim every cell: Cell {
+    result.count(part => part.has(cell)) == if shape.has(cell) { 1 } else { 0 }
+  }
 
   var found = List<Shape>()
   for start in shape {
@@ -184,11 +166,57 @@ pub fn is_connected(shape: Shape) -> Bool {
   found.size == 1
 }
 
+spec fn has_cell_at(shape: Shape, x: Int, y: Int) -> Bool {
+  any cell in shape { cell.x == x and cell.y == y }
+}
+
+// Whichever way you step from a cell of the gap, you're still in it or on the shape.
+spec fn is_surrounded(gap: Shape, shape: Shape) -> Bool {
+  opaque
+  every cell in gap {
+    (has_cell_at(gap, cell.x - 1, cell.y) or has_cell_at(shape, cell.x - 1, cell.y))
+      and (has_cell_at(gap, cell.x + 1, cell.y) or has_cell_at(shape, cell.x + 1, cell.y))
+      and (has_cell_at(gap, cell.x, cell.y - 1) or has_cell_at(shape, cell.x, cell.y - 1))
+      and (has_cell_at(gap, cell.x, cell.y + 1) or has_cell_at(shape, cell.x, cell.y + 1))
+  }
+}
+
+pub spec fn is_hole(gap: Shape, shape: Shape) -> Bool {
+  is_one_piece(gap) and (every cell in gap { not shape.has(cell) }) and is_surrounded(gap, shape)
+}
+
+// Each hole is listed once, and nothing else is.
+spec fn lists_holes(holes: [Shape], shape: Shape) -> Bool {
+  (every hole in holes { is_hole(hole, shape) })
+    and (every cell: Cell { holes.count(hole => hole.has(cell)) <= 1 })
+    and every gap: Shape {
+      if is_hole(gap, shape) {
+        every cell in gap {
+          any hole in holes { hole.has(cell) }
+        }
+      }
+    }
+}
+
+pub spec fn has_holes(shape: Shape, count: Int) -> Bool {
+  any holes: List<Shape> { holes.size == count and lists_holes(holes, shape) }
+}
+
+fn surrounds(shape: Shape, gap: Shape) -> Bool {
+  claim result == is_surrounded(gap, shape)
+
+  gap.all(cell => cell.neighbors().all(next => gap.has(next) or shape.has(next)))
+}
+
 pub fn hole_count(shape: Shape) -> Int {
   require not shape.is_empty()
+  claim has_holes(shape, result)
 
-  // The margin joins all that's outside the shape into one part.
-  Bounds { left, top, width, height } = bounds(shape)
-  frame = Bounds { left: left - 1, top: top - 1, width: width + 2, height: height + 2 }
-  parts(Set.of(frame.cells()).difference(shape)).size - 1
+  box = bounds(shape)
+  bare = Set.of(box.cells()).difference(shape)
+  gaps = parts(bare)
+  holes = gaps.filter(gap => surrounds(shape, gap))
+
+  proof finds_the_holes(holes, gaps, bare, shape, box)
+  holes.size
 }
