@@ -42,11 +42,15 @@ fn random_move(side: Side, turn: Turn, is_striped: Bool, edit rng: Rng) -> Move 
 // Grows a panel for each turn from a random cell, until they fill the square, and slides each to a
 // random place.
 pub fn rough(side: Side, turns: [Turn], is_striped: Bool, edit rng: Rng) -> Layout {
+  claim if turns.size <= 3 { result.panels.size == turns.size }
+
   unowned = -1
   var layout = Layout { side, panels: [], owners: List.filled(side * side, unowned) }
   var frontier = List<(Cell, Int)>()
   cells = grid.Bounds { left: 0, top: 0, width: side, height: side }.cells()
   for owner, seed in rng.sample(cells, turns.size) {
+    invariant layout.panels.size == owner
+
     layout.panels.push(Panel {
       move: random_move(side, turns[owner], is_striped, edit rng),
       board: empty_board(side),
@@ -105,6 +109,8 @@ fn Layout.can_spare(self, owner: Int, cell: Cell) -> Bool {
 }
 
 pub fn Layout.pieces(self) -> List<Piece> {
+  claim result.size == @panels.size
+
   square = grid.square(@side)
   List.filled_by(
     @panels.size,

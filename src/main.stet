@@ -23,6 +23,11 @@ Options is cli.Cli {
 }
 
 fn order_for(options: Options, seed: Int) -> Order {
+  claim result.seed == seed and result.side == options.size
+  claim options.pieces is none or options.pieces == result.piece_count
+  claim options.hole is none or result.has_hole == (options.hole == :yes)
+  claim options.stripes is none or result.is_striped == (options.stripes == :yes)
+
   // All three are always drawn, so that giving one option doesn't change what the others would be.
   var rng = random.stream(seed, 1)
   piece_count = if rng.chance(0.4) { 2 } else { 3 }

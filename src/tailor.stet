@@ -1,6 +1,7 @@
 // Makes puzzles. It cuts a square roughly, heaps the pieces together, and shifts the seams a cell
 // at a time until the pieces fit. It only proposes, and `puzzles.accept` decides.
 import random { Rng }
+import ./grid
 import ./layouts { Layout, Side }
 import ./moves { Turn }
 import ./puzzles { Puzzle }
@@ -20,11 +21,25 @@ const sweeps = 400
 const shortlist_size = 10
 const max_attempts = 5_000
 
+spec fn Order.is_filled_by(self, puzzle: Puzzle) -> Bool {
+  puzzle.side == @side
+    and puzzle.pieces.size == @piece_count
+    and puzzle.is_striped == @is_striped
+    and grid.has_holes(puzzle.cape, if @has_hole { 1 } else { 0 })
+}
+
 // Returns none if no attempt gave a puzzle.
 pub fn make(order: Order) -> Puzzle? {
+  claim if result is some(puzzle) { order.is_filled_by(puzzle) }
+  claim if result is some(puzzle) { taste.is_far_from_square(puzzle.side, puzzle.cape) }
+
   var rng = random.new(order.seed), shortlist = List<Scored<Puzzle>>()
   turns = pick_turns(order, edit rng)
   for _ in 0..max_attempts {
+    invariant every found in shortlist {
+      order.is_filled_by(found.item) and taste.is_far_from_square(order.side, found.item.cape)
+    }
+
     if attempt(order, turns, edit rng) is some(found) { shortlist.push(found) }
     if shortlist.size == shortlist_size { break }
   }
@@ -51,6 +66,11 @@ table turn_choices(count: PieceCount, is_striped: Bool) -> List<Turn> {
 }
 
 fn attempt(order: Order, turns: [Turn], edit rng: Rng) -> Scored<Puzzle>? {
+  proved require turns.size == order.piece_count
+  claim if result is some(found) {
+    order.is_filled_by(found.item) and taste.is_far_from_square(order.side, found.item.cape)
+  }
+
   rough = promising_cut(order, turns, edit rng)
   fitted = try fit(rough.item, order, edit rng)
   puzzle = puzzles.accept(order.side, fitted.item.pieces(), order.is_striped) catch flaw {
@@ -63,6 +83,12 @@ fn attempt(order: Order, turns: [Turn], edit rng: Rng) -> Scored<Puzzle>? {
   }
 
   if taste.is_nearly_square(order.side, puzzle.cape) { return none }
+
+  // The score counts holes by a quick formula, which isn't proved.
+  if grid.hole_count(puzzle.cape) != if order.has_hole { 1 } else { 0 } {
+    panic("a fitted layout has the wrong number of holes")
+  }
+
   Scored { item: puzzle, score: fitted.score }
 }
 
@@ -79,6 +105,8 @@ fn rough_cut(order: Order, turns: [Turn], edit rng: Rng) -> Scored<Layout> {
 }
 
 fn promising_cut(order: Order, turns: [Turn], edit rng: Rng) -> Scored<Layout> {
+  claim if turns.size <= 3 { result.item.panels.size == turns.size }
+
   var best = rough_cut(order, turns, edit rng)
   for _ in 1..rough_cuts_per_attempt {
     next = rough_cut(order, turns, edit rng)
@@ -90,6 +118,8 @@ fn promising_cut(order: Order, turns: [Turn], edit rng: Rng) -> Scored<Layout> {
 
 // Shifts the seams by simulated annealing, and returns the best faultless layout that it met.
 fn fit(take layout: Layout, order: Order, edit rng: Rng) -> Scored<Layout>? {
+  claim if result is some(fitted) { fitted.item.panels.size == (old layout).panels.size }
+
   var cost = score_of(layout, order).cost()
   var best: Scored<Layout>? = none
   for sweep in 0..sweeps {

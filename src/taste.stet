@@ -1,7 +1,7 @@
 // What makes a puzzle worth printing: big, jagged pieces, which lock together so snugly that the
 // cape's outline gives little away. The weights were chosen by looking at the results.
 import ./boards { Measures }
-import ./grid { Bounds, Shape }
+import ./grid { Bounds, Cell, Shape }
 
 // A layout with any faults is no use. Among the rest, the less dull the better.
 pub data Score { faults: Int, dullness: Int }
@@ -52,13 +52,42 @@ fn dullness(side: Int, pieces: [Measures], cape: Measures) -> Int {
   2 * (sprawl + raggedness) + flimsiness + giveaways
 }
 
-// True if the square can be laid over more than seven eighths of the cape.
+// How many cells of the cape the square hides, if its top left cell is laid on `corner`.
+spec fn covered(side: Int, cape: Shape, corner: Cell) -> Int {
+  cape.keys().count(cell => 0 <= cell.x - corner.x < side and 0 <= cell.y - corner.y < side)
+}
+
+// Wherever it's laid, the square covers no more than seven eighths of the cape.
+pub spec fn is_far_from_square(side: Int, cape: Shape) -> Bool {
+  every corner: Cell { 8 * covered(side, cape, corner) <= 7 * cape.size }
+}
+
+fn covers_most(side: Int, cape: Shape, corner: Cell) -> Bool {
+  claim result == (8 * covered(side, cape, corner) > 7 * cape.size)
+
+  under = cape.keys().count(cell => 0 <= cell.x - corner.x < side and 0 <= cell.y - corner.y < side)
+  8 * under > 7 * cape.size
+}
+
 pub fn is_nearly_square(side: Int, cape: Shape) -> Bool {
+  claim result == not is_far_from_square(side, cape)
+
   Bounds { left, top, width, height } = grid.bounds(cape)
   corners = Bounds { left, top, width: max(width - side, 0) + 1, height: max(height - side, 0) + 1 }
-  square = grid.square(side)
-  corners.cells().any(corner => {
-    covered = square.count(cell => cape.has(cell.offset(corner.x, corner.y)))
-    8 * covered > 7 * cape.size
-  })
+
+  // A square that sticks out of the cape's bounds loses nothing by sliding back in.
+  prove every corner: Cell {
+    any inner: Cell {
+      corners.has(inner) and covered(side, cape, corner) <= covered(side, cape, inner)
+    }
+  } by {
+    inner = Cell {
+      x: max(left, min(corner.x, left + width - side)),
+      y: max(top, min(corner.y, top + height - side)),
+    }
+
+    prove corners.has(inner) and covered(side, cape, corner) <= covered(side, cape, inner)
+  }
+
+  corners.cells().any(corner => covers_most(side, cape, corner))
 }
