@@ -1,4 +1,4 @@
-import server/scenarios { CommandResult, read_file, run_command }
+import server/scenarios { CommandResult, read_file, run_command, write_file }
 
 fn with_tool(scene: fn()) { scenarios.run(main, autostart: false, scene) }
 
@@ -8,6 +8,28 @@ test "saves just what it would print" with scenarios {
     expect printed.exit_code == 0 and printed.stdout.starts_with("<svg ")
     expect run_command("--seed 4 --size 5 -o cape.svg") == CommandResult {}
     expect read_file("cape.svg") == printed.stdout
+  })
+}
+
+test "--out replaces a file that's already there" with scenarios {
+  with_tool(() => {
+    write_file("cape.svg", "longer than any puzzle ".repeat(10_000))
+    expect run_command("--seed 4 --size 5 -o cape.svg") == CommandResult {}
+    expect read_file("cape.svg") == run_command("--seed 4 --size 5").stdout
+  })
+}
+
+test "the riddle and the key of one seed are the two halves of its sheet" with scenarios {
+  with_tool(() => {
+    [riddle, key, both] = ["puzzle", "key", "both"].map(sheet => {
+      svg = run_command("--seed 4 --size 5 --sheet {sheet}").stdout
+      svg.lines()
+        .filter(line => line.starts_with("<rect x=") or line.starts_with("<path d="))
+        .map(line => line.cut('>').0)
+        .join("")
+    }) else panic("there are three sheets")
+
+    expect not riddle.is_empty() and not key.is_empty() and riddle + key == both
   })
 }
 

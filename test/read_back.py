@@ -7,6 +7,7 @@ import re
 import subprocess
 import xml.etree.ElementTree as xml
 from collections import Counter
+from concurrent.futures import ThreadPoolExecutor
 
 from two_pieces import count_answers
 
@@ -176,13 +177,19 @@ def check_page(page):
     assert len(taken) == 4 and len(units) == 1, "the figures differ in scale"
 
 
-def check(seed, size, count, hole, stripes):
-    options = f"--seed {seed} --size {size} --pieces {count} --hole {hole} --stripes {stripes}"
-    print(options, flush=True)
-    page = xml.fromstring(subprocess.check_output([os.environ["PROGRAM"], *options.split()]))
+def options_for(seed, size, count, hole, stripes):
+    return f"--seed {seed} --size {size} --pieces {count} --hole {hole} --stripes {stripes}"
+
+
+def draw(case):
+    return subprocess.check_output([os.environ["PROGRAM"], *options_for(*case).split()])
+
+
+def check(page, seed, size, count, hole, stripes):
     check_page(page)
     words = "".join(page.itertext())
-    assert options in words and f"a square, {size} by {size}." in words
+    assert options_for(seed, size, count, hole, stripes) in words
+    assert f"a square, {size} by {size}." in words
     assert f"just {'two' if count == 2 else 'three'} pieces" in words
     assert ("a hole" in words) == (hole == "yes")
     assert ("stripes must line up" in words) == (stripes == "yes")
@@ -210,9 +217,14 @@ assert count_answers(rectangle(5, 5), 5) == count_answers(rectangle(12, 3), 6) =
 assert count_answers(rectangle(9, 4), 6) > 0 and count_answers(rectangle(18, 2), 6) == 0
 
 kinds = list(itertools.product([2, 3], ["no", "yes"], ["no", "yes"]))
-for seed, (size, kind) in enumerate(itertools.product([5, 6, 7, 8, 9], kinds)):
-    check(seed, size, *kind)
+orders = list(itertools.product([5, 6, 7, 8, 9], kinds))
+orders += zip(range(10, 16), kinds[1:])
+cases = [(seed, size, *kind) for seed, (size, kind) in enumerate(orders)]
 
 # The largest size, with the most extreme seeds.
-check(2**63 - 1, 16, 2, "no", "no")
-check(-(2**63), 16, 3, "yes", "yes")
+cases += [(2**63 - 1, 16, 2, "no", "no"), (-(2**63), 16, 3, "yes", "yes")]
+
+with ThreadPoolExecutor(4) as pool:
+    for case, svg in zip(cases, pool.map(draw, cases)):
+        print(options_for(*case), flush=True)
+        check(xml.fromstring(svg), *case)
