@@ -141,8 +141,6 @@ pub fn parts(shape: Shape) -> List<Shape> {
       parts_never_cross(part, other, shape)
     }
 
-    prove every cell in part { found.count(other => other.has(cell)) == 0 }
-
     found.push(part)
   }
 

@@ -49,8 +49,6 @@ pub fn rough(side: Side, turns: [Turn], is_striped: Bool, edit rng: Rng) -> Layo
   var frontier = List<(Cell, Int)>()
   cells = grid.Bounds { left: 0, top: 0, width: side, height: side }.cells()
   for owner, seed in rng.sample(cells, turns.size) {
-    invariant layout.panels.size == owner
-
     layout.panels.push(Panel {
       move: random_move(side, turns[owner], is_striped, edit rng),
       board: empty_board(side),

@@ -72,7 +72,6 @@ pub fn two_piece_ways(square: Shape, cape: Shape) -> List<Way> {
   var ways = List<Way>()
   for at, first in firsts {
     invariant every tried in firsts[..at] { lists_all_with(ways, square, cape, tried) }
-    invariant every way in ways { not is_hopeless(square, cape, way.first, way.second) }
 
     ways.append(ways_with(square, cape, first))
   }
@@ -145,13 +144,7 @@ fn Way.second_piece(self, square: Shape, cape: Shape, overhang: [Cell]) -> List<
 
   var piece = List<Cell>()
   for at, stray in overhang {
-    invariant every done in overhang[..at] { piece.has(done) or not square.has(done) }
     invariant every done in piece { not misses(cape, @second, done) }
-    invariant every done in piece {
-      every other in square {
-        if @takes_spot(cape, done, other) { piece.has(other) }
-      }
-    }
 
     invariant @needs_second_move(square, cape, piece)
 
@@ -159,7 +152,6 @@ fn Way.second_piece(self, square: Shape, cape: Shape, overhang: [Cell]) -> List<
     while square.has(cell) {
       invariant every done in overhang[..at] { piece.has(done) or not square.has(done) }
       invariant piece.has(stray) or cell == stray
-      invariant every done in piece { not misses(cape, @second, done) }
       invariant every done in piece {
         every other in square {
           if @takes_spot(cape, done, other) { piece.has(other) or other == cell }

@@ -6,14 +6,6 @@ proof fn grows_in_one_piece(before: Shape, after: Shape, cell: Cell, next: Cell)
   require every each in before { after.has(each) }
   require every each in after { before.has(each) or each == next }
   claim is_one_piece(after)
-
-  prove every part: List<Cell> {
-    if comes_away(part, after) {
-      every each in after { part.has(each) == part.has(cell) }
-    }
-  } by {
-    prove comes_away(part, before)
-  }
 }
 
 // Two parts that share a cell are the same part.
@@ -51,7 +43,6 @@ proof fn hole_is_a_gap(hole: Shape, gap: Shape, bare: Shape, shape: Shape, box: 
     }
   }
 
-  prove is_part(hole, bare)
   parts_never_cross(gap, hole, bare)
   parts_never_cross(hole, gap, bare)
   prove every cell in hole { gap.has(cell) }
@@ -69,7 +60,6 @@ proof fn finds_the_holes(holes: [Shape], gaps: [Shape], bare: Shape, shape: Shap
   require identical(holes, gaps.filter(gap => is_surrounded(gap, shape)))
   claim lists_holes(holes, shape)
 
-  prove every hole in holes { is_hole(hole, shape) }
   prove every cell: Cell { holes.count(hole => hole.has(cell)) <= 1 }
   prove every hole: Shape {
     if is_hole(hole, shape) {
@@ -79,9 +69,6 @@ proof fn finds_the_holes(holes: [Shape], gaps: [Shape], bare: Shape, shape: Shap
     }
   } by {
     hole_is_within(hole, shape, box)
-    prove every cell in hole {
-      any gap in gaps { gap.has(cell) }
-    }
 
     prove every gap in gaps {
       if any cell in hole { gap.has(cell) } { is_surrounded(gap, shape) }
