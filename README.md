@@ -21,23 +21,37 @@ src/puzzles.stet accepts the result only if it keeps the rules and src/shortcuts
 way. Of ten accepted puzzles, the one that src/taste.stet likes best is drawn.
 
 ## What you can rely on
+The proofs are about calls that return, so they don't rule out a panic. They end at the puzzle that's
+handed over to be drawn.
+
 **Proved**
-- A piece in the cape is the same piece as in the square, turned and slid. It's never flipped or
-  stretched.
-- The search for shortcuts misses none. If it finds no way, then no two pieces cut along the grid can
-  be turned and slid from the square's cells onto the cape's.
+- A piece in the cape is the same piece as in the square, turned and slid. It's never flipped,
+  stretched or torn.
+- The search for shortcuts finds a way exactly when two pieces cut along the grid, which may be loose
+  scraps, can be turned and slid from the square's cells onto the cape's.
 - A move that's allowed on striped cloth keeps rows as rows, and each cell's shade.
+- A puzzle has the side, the number of pieces and the stripes that were ordered, and the order follows
+  the options that were given.
+- `accept` returns the pieces that it was given, and refuses them only for a flaw that they have. That
+  leaves out its refusal of two pieces for having a second answer, which is only tested.
 
 **Checked on every puzzle,** with a proof that no puzzle is made without these being true
 - The pieces cover both shapes exactly, with no gaps or overlaps.
 - A three-piece puzzle can't be done with two.
+- A two-piece puzzle has at most four answers. Any one answer makes four, as the finished square can
+  lie any way up, so it has just one. That last step is reasoning, and not part of the proof.
 - A striped puzzle uses only the moves that are allowed on striped cloth.
-
-**Checked on every puzzle,** by code that's only tested
-- Each piece, and the cape, is one piece of cloth.
-- A two-piece puzzle has just one answer. On small squares, that check is compared with trying every
-  cut.
+- Each piece, and the cape, is one piece of cloth, and the cape isn't the square again.
+- The cape has one hole if that was ordered, and otherwise none.
+- The square can't be laid on the grid over more than seven eighths of the cape.
 
 **Only tested**
-- The drawing. test/read_back.py reads the SVG back, and checks its pieces, colors, stripes and turns.
-- That a puzzle is found, with jagged pieces and the hole that was asked for.
+- The drawing. test/read_back.py reads back the SVG of 48 puzzles, of every size and kind. It checks
+  the cut lines, pieces, colors, letters, stripes and turns, and solves each cape by a method of its
+  own to look for an easier way.
+- That the command reads its options, and draws the puzzle that they ordered.
+- That a puzzle is found at all. The proofs would hold if none ever were.
+- That two-piece puzzles with just one answer aren't refused. That check is compared with trying every
+  cut at sides 3 and 4, and with a second solver at sides 5 to 8.
+- That the pieces are big and jagged and have no holes, that the cape never touches itself at just a
+  corner, and that piece A, and both pieces of a two-piece puzzle, only slide.
