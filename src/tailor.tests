@@ -1,4 +1,5 @@
 import ./grid { Shape }
+import ./pictures { shape_of }
 
 // An outline turns wherever an odd number of the four cells around a point are in the shape.
 fn corner_count(piece: Shape, side: Int) -> Int {
@@ -44,4 +45,29 @@ test "three-piece puzzles use every turn" {
   })
 
   expect Set.of(turns) == Set.of(Turn.all)
+}
+
+// Returns the cape as it's drawn, with its bounds starting at (0, 0).
+fn cape_for(order: Order) -> Shape {
+  puzzle = make(order) else panic("no puzzle")
+  box = grid.bounds(puzzle.cape)
+  moves.Move { dx: -box.left, dy: -box.top }.apply_all(puzzle.cape)
+}
+
+test "passes over a cape that two straight cuts would solve" {
+  // Snipped off, b fills the notch below it, and c fills the corner that b leaves.
+  too_easy = """
+    bb..aaaa
+    bbb.aaaa
+    aaaaaaaa
+    aaaaaaaa
+    aaaaaaaa
+    aaaaaaaa
+    ..aaaaaa
+    ...aaaaa
+    ...cccc.
+    ...cccc.
+    """
+  order = Order { seed: 1, side: 8, piece_count: 3, has_hole: false, is_striped: false }
+  expect cape_for(order) != shape_of(too_easy)
 }
