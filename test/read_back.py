@@ -9,6 +9,7 @@ import xml.etree.ElementTree as xml
 from collections import Counter
 from concurrent.futures import ThreadPoolExecutor
 
+from straight_cuts import parts, two_cuts_would_do
 from two_pieces import count_answers
 
 INK = "#33281f"
@@ -89,15 +90,7 @@ def turned(cells, turns):
 
 
 def part_count(cells):
-    unseen, count = set(cells), 0
-    while unseen:
-        count += 1
-        pending = [unseen.pop()]
-        for x, y in pending:
-            near = unseen & neighbors(x, y)
-            unseen -= near
-            pending += near
-    return count
+    return len(parts(cells))
 
 
 def check_stripes(cells, is_striped, first_dark_row=None):
@@ -154,6 +147,12 @@ def check_cape(cloth, size, count, has_hole):
     assert max(covered.values()) <= len(cloth) * 7 / 8, "the cape is nearly the square"
 
 
+def check_straight_cuts(cape, square, size, is_striped):
+    dark_rows = [check_stripes(cells, is_striped) for cells in (cape, square)]
+    stripe_shift = sum(dark_rows) % 2 if is_striped else None
+    assert not two_cuts_would_do(cape, size, stripe_shift), "two straight cuts solve it"
+
+
 def check_piece(cells, even_share):
     assert sum(sum(four) % 2 for four in around_each_point(cells)) >= 8, "a piece is too plain"
     assert hole_count(cells) == 0 and len(cells) >= even_share * 3 // 5
@@ -198,6 +197,8 @@ def check(page, seed, size, count, hole, stripes):
     square, square_key = page.findall(".//*[@class='square']")
     assert colors(square, square).keys() == rectangle(size, size)
     check_cape(set(colors(cape, cape)), size, count, hole == "yes")
+    if count == 3:
+        check_straight_cuts(colors(cape, cape), colors(square, square), size, stripes == "yes")
 
     in_cape = read_pieces(cape_key, cape, stripes == "yes")
     in_square = read_pieces(square_key, square, stripes == "yes")
@@ -215,6 +216,9 @@ def check(page, seed, size, count, hole, stripes):
 # The solver does find easier ways: no cut at all, a square in halves, and the old staircase.
 assert count_answers(rectangle(5, 5), 5) == count_answers(rectangle(12, 3), 6) == 2
 assert count_answers(rectangle(9, 4), 6) > 0 and count_answers(rectangle(18, 2), 6) == 0
+
+# Two straight cuts make a square of a strip that's three times as long, but not four.
+assert two_cuts_would_do(rectangle(18, 2), 6) and not two_cuts_would_do(rectangle(16, 1), 4)
 
 kinds = list(itertools.product([2, 3], ["no", "yes"], ["no", "yes"]))
 orders = list(itertools.product([5, 6, 7, 8, 9], kinds))
