@@ -5,6 +5,8 @@
   that no reader can write in with a shorter answer. One that flips a piece over doesn't count.
 - **What is an easier way for a two-piece puzzle?** The spec only says for three pieces. We reject a
   two-piece puzzle if it has any other answer in one or two pieces.
+- **Is a plainer answer in three pieces an easier way?** The spec doesn't say how plain. We reject a
+  three-piece puzzle that two straight cuts would solve, and allow any other second answer.
 
 ## Rules that must always hold
 1. The same pieces cover the square and the cape exactly, with no gaps or overlaps.
@@ -15,7 +17,9 @@
 6. The key shows the puzzle's own pieces, each with one color and letter in both arrangements.
 
 ## Other rules
-- A three-piece puzzle may have other three-piece answers than the key's, even plainer ones.
+- Two straight cuts never solve a three-piece puzzle, unless they spoil its stripes. Each such cut
+  runs along one grid line, and divides one piece of cloth in two.
+- A three-piece puzzle may have other answers with a bent cut, even plainer ones than the key's.
 - A shortcut counts even if its pieces would be loose scraps, so a few fair puzzles are rejected too.
 - Piece A is never turned, and in a two-piece puzzle both pieces only slide.
 - A piece has at least eight corners, no hole, and about three fifths of an even share or more.

@@ -18,7 +18,8 @@ puzzle takes a fraction of a second, or about three seconds at size 16.
 ## How it works
 src/tailor.stet cuts a square roughly, heaps the pieces together, and shifts the seams until they fit.
 src/puzzles.stet accepts the result only if it keeps the rules and src/shortcuts.stet finds no easier
-way. Of ten accepted puzzles, the one that src/taste.stet likes best is drawn.
+way. Of ten accepted puzzles, the one that src/taste.stet likes best is drawn, passing over any that
+src/straight_cuts.stet can solve.
 
 ## What you can rely on
 The proofs are about calls that return, so they don't rule out a panic. They end at the puzzle that's
@@ -49,6 +50,8 @@ handed over to be drawn.
 - The drawing. test/read_back.py reads back the SVG of 48 puzzles, of every size and kind. It checks
   the cut lines, pieces, colors, letters, stripes and turns, and solves each cape by a method of its
   own to look for an easier way.
+- That two straight cuts don't solve a three-piece puzzle. Each one is searched, but that search isn't
+  proved. test/read_back.py tries the cuts again, by another method.
 - That the command reads its options, and draws the puzzle that they ordered.
 - That a puzzle is found at all. The proofs would hold if none ever were.
 - That two-piece puzzles with just one answer aren't refused. That check is compared with trying every

@@ -5,6 +5,7 @@ import ./grid
 import ./layouts { Layout, Side }
 import ./moves { Turn }
 import ./puzzles { Puzzle }
+import ./straight_cuts
 import ./taste { Score }
 
 pub type PieceCount = Int where 2 <= it <= 3
@@ -35,17 +36,38 @@ pub fn make(order: Order) -> Puzzle? {
 
   var rng = random.new(order.seed), shortlist = List<Scored<Puzzle>>()
   turns = pick_turns(order, edit rng)
-  for _ in 0..max_attempts {
+  for tried in 1..=max_attempts {
     invariant every found in shortlist {
       order.is_filled_by(found.item) and taste.is_far_from_square(order.side, found.item.cape)
     }
 
     if attempt(order, turns, edit rng) is some(found) { shortlist.push(found) }
-    if shortlist.size == shortlist_size { break }
+    if shortlist.size == shortlist_size or tried == max_attempts {
+      if winner(shortlist) is some(puzzle) { return puzzle }
+      shortlist.clear()
+    }
   }
 
-  best = try shortlist.min_by(found => found.score.dullness)
-  best.item
+  none
+}
+
+// Returns the least dull puzzle of those that two straight cuts don't solve.
+fn winner(shortlist: [Scored<Puzzle>]) -> Puzzle? {
+  claim if result is some(puzzle) {
+    any found in shortlist { identical(found.item, puzzle) }
+  }
+
+  for found in shortlist.sorted_by(each => each.score.dullness) {
+    if not has_straight_answer(found.item) { return found.item }
+  }
+
+  none
+}
+
+// A two-piece puzzle has no answer but the key's.
+fn has_straight_answer(puzzle: Puzzle) -> Bool {
+  puzzle.pieces.size == 3
+    and straight_cuts.two_would_do(puzzle.square, puzzle.cape, puzzle.is_striped)
 }
 
 // The first piece is never turned, which makes the key easier to follow.
