@@ -41,6 +41,13 @@ test "the footnote makes a random puzzle again" with scenarios {
   })
 }
 
+test "with no options, each run makes a new puzzle for a square of 8" with scenarios {
+  with_tool(() => {
+    svg = run_command("").stdout
+    expect svg.contains("a square, 8 by 8.") and svg != run_command("").stdout
+  })
+}
+
 test "refuses an option that's out of range" with scenarios {
   arguments = each("--size 4", "--size 17", "--pieces 1", "--pieces 4", "--hole maybe", "--seed x")
   with_tool(() => {

@@ -37,14 +37,16 @@ test "a seed repeats its puzzle, and another seed gives another" {
   expect make(Order { ..order, seed: 2 })?.cape != cape
 }
 
-test "three-piece puzzles use every turn" {
+test "three-piece puzzles use every turn that their cloth allows" {
+  is_striped = each(false, true)
   turns = List.filled_by(16, seed => {
-    order = Order { seed, side: 5, piece_count: 3, has_hole: false, is_striped: false }
+    order = Order { seed, side: 5, piece_count: 3, has_hole: false, is_striped }
     puzzle = make(order) else panic("no puzzle")
     puzzle.pieces[1].move.turn
   })
 
-  expect Set.of(turns) == Set.of(Turn.all)
+  expect Set.of(turns)
+    == if is_striped { Set.of([Turn.unturned, Turn.half]) } else { Set.of(Turn.all) }
 }
 
 // Returns the cape as it's drawn, with its bounds starting at (0, 0).
@@ -70,4 +72,12 @@ test "passes over a cape that two straight cuts would solve" {
     """
   order = Order { seed: 1, side: 8, piece_count: 3, has_hole: false, is_striped: false }
   expect cape_for(order) != shape_of(too_easy)
+}
+
+// An editor may print a riddle one week, and make its key from the footnote the next.
+test "a footnote that's already in print still gives its cape" {
+  expect cape_for(Order { seed: 1, side: 6, piece_count: 2, has_hole: false, is_striped: false })
+    == shape_of(".#### .#### ##### .#### .#### .#### .#### .#### .###.")
+  expect cape_for(Order { seed: 1, side: 6, piece_count: 3, has_hole: true, is_striped: true })
+    == shape_of("####. ##### ##### ##### ####. ####. #.##. ####. ##...")
 }

@@ -158,11 +158,15 @@ def check_piece(cells, even_share):
     assert hole_count(cells) == 0 and len(cells) >= even_share * 3 // 5
 
 
+def drop_of(block):
+    return int(re.fullmatch(r"translate\(0 (\d+)\)", block.get("transform"))[1])
+
+
 def check_page(page):
     """Checks that the figures share a scale, lie on the page and don't cover one another."""
     taken, units = [], set()
     for block in page.findall("{*}g"):
-        drop = int(re.fullmatch(r"translate\(0 (\d+)\)", block.get("transform"))[1])
+        drop = drop_of(block)
         assert not block.findall(".//*[@transform]"), "a figure is moved or flipped as it's drawn"
         for figure in block.findall("{*}g"):
             xs, ys, sizes = zip(*map(box, figure.findall(".//{*}rect")))
@@ -176,6 +180,22 @@ def check_page(page):
     assert len(taken) == 4 and len(units) == 1, "the figures differ in scale"
 
 
+def check_words(page):
+    """Checks that the whole page is shown, and that its lines of text are in ink and lie apart."""
+    assert page.get("viewBox") == f"0 0 {page.get('width')} {page.get('height')}", "it's cropped"
+    assert page.get("fill") == INK != page.find("{*}rect").get("fill"), "the words can't be seen"
+    bottom = 0
+    for block in page.findall("{*}g"):
+        drop = drop_of(block)
+        for line in block.findall("{*}text"):
+            baseline = drop + int(line.get("y"))
+            assert bottom < baseline - int(line.get("font-size")), "a line covers what's above it"
+            bottom = baseline
+        for _, y, size in map(box, block.findall(".//{*}rect")):
+            bottom = max(bottom, drop + y + size)
+    assert bottom < int(page.get("height"))
+
+
 def options_for(seed, size, count, hole, stripes):
     return f"--seed {seed} --size {size} --pieces {count} --hole {hole} --stripes {stripes}"
 
@@ -186,6 +206,7 @@ def draw(case):
 
 def check(page, seed, size, count, hole, stripes):
     check_page(page)
+    check_words(page)
     words = "".join(page.itertext())
     assert options_for(seed, size, count, hole, stripes) in words
     assert f"a square, {size} by {size}." in words
