@@ -30,7 +30,8 @@ handed over to be drawn.
   stretched or torn.
 - The search for shortcuts finds a way exactly when two pieces cut along the grid, which may be loose
   scraps, can be turned and slid from the square's cells onto the cape's.
-- A move that's allowed on striped cloth keeps rows as rows, and each cell's shade.
+- Stripes lie on every other row. A move that's allowed on striped cloth keeps rows as rows, and each
+  cell's shade.
 - A puzzle has the side, the number of pieces and the stripes that were ordered, and the order follows
   the options that were given.
 - `accept` returns the pieces that it was given, and refuses them only for a flaw that they have. That

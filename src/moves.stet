@@ -128,6 +128,11 @@ pub proof fn never_stretches_or_flips(move: Move, a: Cell, b: Cell, c: Cell) {
 // Striped cloth has a stripe on every other row, in the square and in the cape alike.
 pub fn is_on_stripe(cell: Cell) -> Bool { cell.y.floor_mod(2) == 1 }
 
+pub proof fn stripes_alternate(a: Cell, b: Cell) {
+  claim if b.y == a.y { is_on_stripe(a) == is_on_stripe(b) }
+  claim if b.y == a.y + 1 { is_on_stripe(a) != is_on_stripe(b) }
+}
+
 pub fn Move.keeps_stripes(self) -> Bool { @turn is :unturned | :half and @dy.floor_mod(2) == 0 }
 
 // A cell keeps its shade, and a row stays a row.
