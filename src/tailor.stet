@@ -20,7 +20,6 @@ const sweeps = 400
 
 // With a much longer shortlist, many seeds would arrive at the same few winners.
 const shortlist_size = 10
-const max_attempts = 5_000
 
 spec fn Order.is_filled_by(self, puzzle: Puzzle) -> Bool {
   puzzle.side == @side
@@ -30,7 +29,7 @@ spec fn Order.is_filled_by(self, puzzle: Puzzle) -> Bool {
 }
 
 // Returns none if no attempt gave a puzzle.
-pub fn make(order: Order) -> Puzzle? {
+pub fn make(order: Order, max_attempts: Int = 5_000) -> Puzzle? {
   claim if result is some(puzzle) { order.is_filled_by(puzzle) }
   claim if result is some(puzzle) { taste.is_far_from_square(puzzle.side, puzzle.cape) }
 
