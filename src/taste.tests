@@ -14,6 +14,11 @@ test "an overlap, a scrap and a plain L are faults" {
   expect faults(Measures { ..piece, corners: 6 }, cape) > 0
 }
 
+test "a piece that has a hole, or closes one off at a corner, is a fault" {
+  expect faults(Measures { ..piece, parts_less_holes: 0 }, cape) > 0
+  expect faults(Measures { ..piece, pinches: 1 }, cape) > 0
+}
+
 test "a straight seam across the cape is a fault" {
   expect faults(piece, Measures { ..cape, corners: 24 }) > 0
 }
