@@ -7,6 +7,9 @@
   two-piece puzzle if it has any other answer in one or two pieces.
 - **Is a plainer answer in three pieces an easier way?** The spec doesn't say how plain. We reject a
   three-piece puzzle that two straight cuts would solve, and allow any other second answer.
+- **Do two-piece puzzles need more variety?** For each choice of hole and stripes, 100 seeds give about
+  20 to 30 different capes at size 8, and 300 seeds give 3 to 8 at size 5, counting turned copies as
+  one. A shorter shortlist should give more, but duller ones, and would change most seeds' puzzles.
 
 ## Rules that must always hold
 1. The same pieces cover the square and the cape exactly, with no gaps or overlaps.
