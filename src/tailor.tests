@@ -74,6 +74,25 @@ test "passes over a cape that two straight cuts would solve" {
   expect cape_for(order) != shape_of(too_easy)
 }
 
+test "passes over a cape whose key cuts along 20 edges, where six would do" {
+  // c plugs the hole, and b fills the top left corner.
+  too_easy = """
+    ...aaaaa
+    ...aaaaa
+    ..aaaaaa
+    ..aaaaaa
+    aaaaaaaa
+    aaaaaaaa
+    aa.aaaaa
+    aaaaaaaa
+    .bbbb...
+    .bbbb...
+    ..cbb...
+    """
+  order = Order { seed: 10, side: 8, piece_count: 3, has_hole: true, is_striped: false }
+  expect cape_for(order) != shape_of(too_easy)
+}
+
 // An editor may print a riddle one week, and make its key from the footnote the next.
 test "a footnote that's already in print still gives its cape" {
   expect cape_for(Order { seed: 1, side: 6, piece_count: 2, has_hole: false, is_striped: false })
