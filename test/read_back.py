@@ -10,6 +10,7 @@ from collections import Counter
 from concurrent.futures import ThreadPoolExecutor
 
 from straight_cuts import parts, two_cuts_would_do
+from three_pieces import cut_length, shortest_answer
 from two_pieces import count_answers
 
 INK = "#33281f"
@@ -153,6 +154,15 @@ def check_straight_cuts(cape, square, size, is_striped):
     assert not two_cuts_would_do(cape, size, stripe_shift), "two straight cuts solve it"
 
 
+def check_key_length(pieces, size, is_striped):
+    owners = {cell: letter for letter, cells in pieces.items() for cell in cells}
+    length = cut_length(owners)
+
+    # The limit lets the key itself in, so the solver can't pass by finding nothing.
+    shortest = shortest_answer(set(owners), size, is_striped, limit=length + 1)
+    assert shortest == length, f"the key cuts {length} edges, and the solver gives {shortest}"
+
+
 def check_piece(cells, even_share):
     assert sum(sum(four) % 2 for four in around_each_point(cells)) >= 8, "a piece is too plain"
     assert hole_count(cells) == 0 and len(cells) >= even_share * 3 // 5
@@ -224,6 +234,9 @@ def check(page, seed, size, count, hole, stripes):
     in_cape = read_pieces(cape_key, cape, stripes == "yes")
     in_square = read_pieces(square_key, square, stripes == "yes")
     assert list(in_cape) == list(in_square) == list("ABC"[:count])
+    if count == 3 and size <= 10:
+        check_key_length(in_cape, size, stripes == "yes")
+
     dyes = [color for cells in in_cape.values() for color in set(cells.values())]
     assert len(dyes) == len(set(dyes)), "two pieces share a color"
     for letter, cells in in_cape.items():
@@ -245,6 +258,13 @@ kinds = list(itertools.product([2, 3], ["no", "yes"], ["no", "yes"]))
 orders = list(itertools.product([5, 6, 7, 8, 9], kinds))
 orders += zip(range(10, 16), kinds[1:])
 cases = [(seed, size, *kind) for seed, (size, kind) in enumerate(orders)]
+
+# Seeds whose first choice of cape has a much shorter answer than its key.
+cases += [(10, 8, 3, "yes", "no"), (4, 8, 3, "no", "no"), (10, 8, 3, "no", "yes")]
+cases += [(2, 5, 3, "yes", "no")]
+
+# Each kind at the largest size whose key has to be the shortest answer.
+cases += [(1, 10, *kind) for kind in kinds if kind[0] == 3]
 
 # The largest size, with the most extreme seeds.
 cases += [(2**63 - 1, 16, 2, "no", "no"), (-(2**63), 16, 3, "yes", "yes")]
