@@ -218,3 +218,22 @@ pub fn hole_count(shape: Shape) -> Int {
   proof finds_the_holes(holes, gaps, bare, shape, box)
   holes.size
 }
+
+// The edge that a cell shares with the one to its right, or the one below it.
+pub data Edge { cell: Cell, next: Cell }
+
+// Returns the edges that have the shape on both sides.
+pub fn inner_edges(shape: Shape) -> Set<Edge> {
+  claim every edge: Edge {
+    result.has(edge)
+      == (shape.has(edge.cell)
+        and shape.has(edge.next)
+        and share_an_edge(edge.cell, edge.next)
+        and edge.cell.x <= edge.next.x
+        and edge.cell.y <= edge.next.y)
+  }
+
+  across = shape.keys().map(cell => Edge { cell, next: cell.offset(1, 0) })
+  down = shape.keys().map(cell => Edge { cell, next: cell.offset(0, 1) })
+  Set.of((across + down).filter(edge => shape.has(edge.next)))
+}

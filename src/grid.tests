@@ -14,3 +14,9 @@ test "a hole has cloth all around it" {
   expect hole_count(shape_of("#### #..# ####")) == 1
   expect hole_count(shape_of("##### #.#.# #####")) == 2
 }
+
+test "an inner edge has cloth on both sides, and is counted once" {
+  expect inner_edges(square(3)).size == 12
+  expect inner_edges(shape_of("### #.# ###")).size == 8
+  expect inner_edges(shape_of("#. .#")).is_empty()
+}

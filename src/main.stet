@@ -1,9 +1,15 @@
 import cli
 import io
 import random
+import ./answers
 import ./layouts { Side }
 import ./sheets { Sheet }
 import ./tailor { Order, PieceCount }
+
+// Up to size 10, no reader can make the square with less cutting than a three-piece key shows.
+claim before sheets.draw(_, puzzle, _) {
+  if puzzle.pieces.size == 3 and puzzle.side <= 10 { answers.has_shortest_key(puzzle) }
+}
 
 type Answer = yes | no
 

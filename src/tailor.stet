@@ -1,6 +1,7 @@
 // Makes puzzles. It cuts a square roughly, heaps the pieces together, and shifts the seams a cell
 // at a time until the pieces fit. It only proposes, and `puzzles.accept` decides.
 import random { Rng }
+import ./answers
 import ./grid
 import ./layouts { Layout, Side }
 import ./moves { Turn }
@@ -32,6 +33,9 @@ spec fn Order.is_filled_by(self, puzzle: Puzzle) -> Bool {
 pub fn make(order: Order, max_attempts: Int = 5_000) -> Puzzle? {
   claim if result is some(puzzle) { order.is_filled_by(puzzle) }
   claim if result is some(puzzle) { taste.is_far_from_square(puzzle.side, puzzle.cape) }
+  claim if result is some(puzzle) and order.piece_count == 3 and order.side <= 10 {
+    answers.has_shortest_key(puzzle)
+  }
 
   var rng = random.new(order.seed), shortlist = List<Scored<Puzzle>>()
   turns = pick_turns(order, edit rng)
