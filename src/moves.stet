@@ -62,6 +62,19 @@ pub fn all_into(from: Cell, shape: Shape) -> List<Move> {
   shape.keys().flat_map(to => Turn.all.map(turn => carrying(turn, from, to)))
 }
 
+// Returns every move that carries some cell of one shape into the other.
+pub fn all_between(from: Shape, to: Shape) -> Set<Move> {
+  claim every cell in from {
+    every spot in to {
+      every move: Move {
+        if move.carries(cell, spot) { result.has(move) }
+      }
+    }
+  }
+
+  Set.of(from.keys().flat_map(cell => all_into(cell, to)))
+}
+
 pub spec fn Move.carries_all(self, from: Shape, to: Shape) -> Bool {
   (every cell in from {
     any spot in to { @carries(cell, spot) }
