@@ -54,18 +54,26 @@ pub fn make(order: Order, max_attempts: Int = 5_000) -> Puzzle? {
   none
 }
 
-// Returns the least dull puzzle of those that two straight cuts don't solve.
+// Returns the least dull puzzle that passes the searches for easier answers in three pieces.
 fn winner(shortlist: [Scored<Puzzle>]) -> Puzzle? {
   claim if result is some(puzzle) {
     any found in shortlist { identical(found.item, puzzle) }
   }
 
+  claim if result is some(puzzle) and needs_shortest_key(puzzle) {
+    answers.has_shortest_key(puzzle)
+  }
+
   for found in shortlist.sorted_by(each => each.score.dullness) {
+    if needs_shortest_key(found.item) and not answers.confirms_key(found.item) { continue }
     if not has_straight_answer(found.item) { return found.item }
   }
 
   none
 }
+
+// A larger puzzle isn't searched for shorter answers, since that would slow it down.
+fn needs_shortest_key(puzzle: Puzzle) -> Bool { puzzle.pieces.size == 3 and puzzle.side <= 10 }
 
 // A two-piece puzzle has no answer but the key's.
 fn has_straight_answer(puzzle: Puzzle) -> Bool {
