@@ -93,6 +93,17 @@ test "passes over a cape whose key cuts along 20 edges, where six would do" {
   expect cape_for(order) != shape_of(too_easy)
 }
 
+test "five seeds don't all give one two-piece cape" {
+  // Turning or mirroring a cape doesn't change the sides of its bounds.
+  sides = [1, 4, 5, 8, 10].map(seed => {
+    order = Order { seed, side: 8, piece_count: 2, has_hole: false, is_striped: false }
+    box = grid.bounds(cape_for(order))
+    [box.width, box.height].sorted()
+  })
+
+  expect Set.of(sides).size > 1
+}
+
 // An editor may print a riddle one week, and make its key from the footnote the next.
 test "a footnote that's already in print still gives its cape" {
   expect cape_for(Order { seed: 1, side: 6, piece_count: 2, has_hole: false, is_striped: false })
