@@ -19,8 +19,12 @@ data Scored<T> { item: T, score: Score }
 const rough_cuts_per_attempt = 12
 const sweeps = 400
 
-// With a much longer shortlist, many seeds would arrive at the same few winners.
-const shortlist_size = 10
+// The longer the shortlist, the more seeds arrive at the same few winners. Two pieces make so few
+// capes that each seed has to keep the first one that it finds.
+table shortlist_size(count: PieceCount) -> Int {
+  2 => 1
+  3 => 10
+}
 
 spec fn Order.is_filled_by(self, puzzle: Puzzle) -> Bool {
   puzzle.side == @side
@@ -45,7 +49,7 @@ pub fn make(order: Order, max_attempts: Int = 5_000) -> Puzzle? {
     }
 
     if attempt(order, turns, edit rng) is some(found) { shortlist.push(found) }
-    if shortlist.size == shortlist_size or tried == max_attempts {
+    if shortlist.size == shortlist_size(order.piece_count) or tried == max_attempts {
       if winner(shortlist) is some(puzzle) { return puzzle }
       shortlist.clear()
     }

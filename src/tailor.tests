@@ -107,13 +107,13 @@ test "five seeds don't all give one two-piece cape" {
 // An editor may print a riddle one week, and make its key from the footnote the next.
 test "a footnote that's already in print still gives its cape" {
   expect cape_for(Order { seed: 1, side: 6, piece_count: 2, has_hole: false, is_striped: false })
-    == shape_of(".#### .#### ##### .#### .#### .#### .#### .#### .###.")
+    == shape_of(".###### .###### .#####. .#####. .####.. #####.. #####..")
   expect cape_for(Order { seed: 1, side: 6, piece_count: 3, has_hole: true, is_striped: true })
     == shape_of("###..... ######.. ######## ###.#### .####### ...#####")
 }
 
 test "when the attempts run out, a short list will do, but not an empty one" {
   order = Order { seed: 2, side: 8, piece_count: 3, has_hole: true, is_striped: false }
-  expect make(order, max_attempts: shortlist_size - 1) is not none
+  expect make(order, max_attempts: shortlist_size(3) - 1) is not none
   expect make(order, max_attempts: 0) is none
 }

@@ -266,6 +266,9 @@ cases += [(2, 5, 3, "yes", "no")]
 # Each kind at the largest size whose key has to be the shortest answer.
 cases += [(1, 10, *kind) for kind in kinds if kind[0] == 3]
 
+# Two of the seeds that variety.py counts.
+cases += [(5, 8, 2, "no", "no"), (50, 5, 2, "yes", "no")]
+
 # The largest size, with the most extreme seeds.
 cases += [(2**63 - 1, 16, 2, "no", "no"), (-(2**63), 16, 3, "yes", "yes")]
 
