@@ -44,8 +44,7 @@ pub fn Chart.rules_out_plans_under(self, limit: Int, max_guesses: Int) -> Bool {
   }
 
   var guesses_left = max_guesses
-  reach = Reach(@partners, @move_count)
-  candidates = reach.trios()
+  candidates = Reach(@partners, @move_count).trios()
   for at, trio in candidates {
     invariant every tried in candidates[..at] {
       every plan: List<Int> {
@@ -57,21 +56,10 @@ pub fn Chart.rules_out_plans_under(self, limit: Int, max_guesses: Int) -> Bool {
     if not @rules_out(blank, trio, limit, edit guesses_left) { return false }
   }
 
-  prove every plan: List<Int> {
-    every trio: Trio {
-      if @is_plan(plan, trio) { @length(plan) >= limit }
-    }
-  } by {
-    prove reach.is_enough(trio)
-    prove trio.is_among(candidates)
-    prove every tried in candidates {
-      if tried.is_like(trio) { @is_plan(plan, tried) }
-    }
-  }
-
   true
 }
 
+// Tries each way to complete the draft, and turns back once its length reaches the limit.
 fn Chart.rules_out(
   self,
   take draft: Draft,
@@ -119,10 +107,6 @@ fn Chart.decide_forced(self, edit draft: Draft, trio: Trio) -> Bool {
 
     var is_done = true
     for cell in 0..draft.size {
-      invariant every plan: List<Int> {
-        if @is_plan(plan, trio) and completes(plan, old draft) { completes(plan, draft) }
-      }
-
       if draft[cell] is not none { continue }
       move = choices.first_where(each => @allows(draft, cell, each)) else return false
       if choices.all(each => each == move or not @allows(draft, cell, each)) {

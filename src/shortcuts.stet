@@ -146,6 +146,7 @@ fn Way.second_piece(self, square: Shape, cape: Shape, overhang: [Cell]) -> List<
   for at, stray in overhang {
     invariant every done in piece { not misses(cape, @second, done) }
 
+    // A cell only joins the piece when it has no other choice.
     invariant @needs_second_move(square, cape, piece)
 
     var cell = stray

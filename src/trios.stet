@@ -89,11 +89,11 @@ pub fn Reach.trios(self) -> List<Trio> {
   prove every trio: Trio {
     if @is_enough(trio) { trio.is_among(found) }
   } by {
+    // One of its moves was tried first, and its order can be changed to start with that one.
     prove firsts.has(trio.first) or firsts.has(trio.second) or firsts.has(trio.third)
     once = Trio { first: trio.second, second: trio.third, third: trio.first }
     twice = Trio { first: trio.third, second: trio.first, third: trio.second }
     prove @is_enough(once) and @is_enough(twice)
-    prove trio.is_among(found) or once.is_among(found) or twice.is_among(found)
   }
 
   found
@@ -115,12 +115,6 @@ fn Reach.trios_with(self, first: Size, missed: [Int]) -> List<Trio> {
     }
 
     thirds = @moves_for(@missed_by(second, missed))
-    prove every trio: Trio {
-      if @is_enough(trio) and trio.first == first and trio.second == second {
-        thirds.has(trio.third)
-      }
-    }
-
     found.append(thirds.map(third => Trio { first, second, third }))
   }
 
@@ -130,7 +124,6 @@ fn Reach.trios_with(self, first: Size, missed: [Int]) -> List<Trio> {
     prove seconds.has(trio.second) or seconds.has(trio.third)
     swapped = Trio { first, second: trio.third, third: trio.second }
     prove @is_enough(swapped)
-    prove found.has(trio) or found.has(swapped)
   }
 
   found

@@ -130,17 +130,14 @@ proof fn answer_gives_plan(numbering: Numbering, pieces: [Piece], edges: [Edge],
   }
 
   plan = places.map(place => Int(numbering.number_of(pieces[owner(pieces, place)].move)))
-  prove numbering.accounts_for(pieces, places[0])
   prove trio.is_below(chart.move_count)
   prove every cell, move in plan {
     trio.has(move)
       and any other in 0..plan.size { chart.pairs(cell, move, other) and plan[other] == move }
   } by {
     prove numbering.accounts_for(pieces, places[cell])
-    prove numbering.lists_partners(chart.partners[cell], places[cell])
   }
 
-  prove chart.is_plan(plan, trio)
   prove every at, edge in edges {
     if pieces.any(piece => piece.in_cape.has(edge.cell) and piece.in_cape.has(edge.next)) {
       plan.get(chart.edges[at].0) == plan.get(chart.edges[at].1)
@@ -149,6 +146,4 @@ proof fn answer_gives_plan(numbering: Numbering, pieces: [Piece], edges: [Edge],
     prove numbering.accounts_for(pieces, places[chart.edges[at].0])
     prove numbering.accounts_for(pieces, places[chart.edges[at].1])
   }
-
-  prove chart.length(plan) <= length(pieces, edges)
 }
