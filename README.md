@@ -13,7 +13,7 @@ Build it with `stet release -o out/cape`, and then:
 
 `--size` is the square's side, from 5 to 16, and 8 by default. The seed decides `--pieces`, `--hole`
 and `--stripes` if you don't. The foot of each sheet has the options that make its puzzle again. A
-puzzle usually takes under a second. Three pieces can take two at size 10, and about three at size 16.
+puzzle usually takes under a second, and three pieces at size 10 or more can take about three.
 
 Up to size 10, no answer takes less cutting than a three-piece key, counting the cell edges that are
 cut. **Above size 10, a reader may find a shorter answer than a three-piece key.**
