@@ -46,8 +46,13 @@ const max_guesses = 250_000
 pub fn confirms_key(puzzle: Puzzle) -> Bool {
   claim if result { has_shortest_key(puzzle) }
 
-  edges = grid.inner_edges(puzzle.cape).keys()
-  rules_out_under(measure(puzzle.pieces, edges), puzzle.square, puzzle.cape, puzzle.is_striped)
+  rules_out_under(key_length(puzzle), puzzle.square, puzzle.cape, puzzle.is_striped)
+}
+
+pub fn key_length(puzzle: Puzzle) -> Int {
+  claim result == length(puzzle.pieces, grid.inner_edges(puzzle.cape).keys())
+
+  measure(puzzle.pieces, grid.inner_edges(puzzle.cape).keys())
 }
 
 fn measure(pieces: [Piece], edges: [Edge]) -> Int {

@@ -26,7 +26,7 @@ table shortlist_size(count: PieceCount) -> Int {
   3 => 10
 }
 
-spec fn Order.is_filled_by(self, puzzle: Puzzle) -> Bool {
+pub spec fn Order.is_filled_by(self, puzzle: Puzzle) -> Bool {
   puzzle.side == @side
     and puzzle.pieces.size == @piece_count
     and puzzle.is_striped == @is_striped

@@ -1,0 +1,102 @@
+// Chooses a booklet's puzzles, and puts them in order.
+import ./answers
+import ./grid { Shape }
+import ./outlines { are_alike }
+import ./puzzles { Puzzle }
+import ./tailor { Order }
+import ./taste
+
+pub type PuzzleCount = Int where 1 <= it <= 60
+
+// How many seeds in a row may add nothing before the search gives up.
+const max_misses = 200
+
+pub type Entry { pub readonly order: Order, pub readonly puzzle: Puzzle }
+  claim @order.is_filled_by(@puzzle)
+  claim taste.is_far_from_square(@puzzle.side, @puzzle.cape)
+  claim if @puzzle.pieces.size == 3 and @puzzle.side <= 10 { answers.has_shortest_key(@puzzle) }
+
+pub type Obstacle = nothing_new | no_more_seeds
+pub data Shortfall { found: Int, obstacle: Obstacle }
+
+pub Shortfall is Shown {
+  fn text(self) -> LogLine {
+    match @obstacle {
+      :nothing_new =>
+        "found {@found} of the puzzles, and then {max_misses} seeds in a row gave no new cape"
+      :no_more_seeds => "found {@found} of the puzzles, and then the seeds ran out"
+    }
+  }
+}
+
+pub spec fn has_no_repeats(entries: [Entry]) -> Bool {
+  every one in 0..entries.size {
+    every other in 0..entries.size {
+      one == other or not are_alike(entries[one].puzzle.cape, entries[other].puzzle.cape)
+    }
+  }
+}
+
+pub spec fn avoids(entries: [Entry], used: [Shape]) -> Bool {
+  every entry in entries {
+    every cape in used { not are_alike(entry.puzzle.cape, cape) }
+  }
+}
+
+// Tries each seed from the first on, and returns the puzzles with the easiest first.
+pub fn gather(
+  count: PuzzleCount,
+  first_seed: Int,
+  used: [Shape],
+  order_for: fn(Int) -> Order,
+) -> List<Entry> {
+  claim if succeeds {
+    result.size == count and has_no_repeats(result) and avoids(result, used)
+  }
+
+  var entries = List<Entry>(), misses = 0
+  for seed in first_seed..=Int.max_value() {
+    invariant has_no_repeats(entries) and avoids(entries, used)
+
+    entry = new_entry(order_for(seed), entries, used) else {
+      misses += 1
+      if misses == max_misses {
+        fail Shortfall { found: entries.size, obstacle: :nothing_new }
+      }
+
+      continue
+    }
+
+    misses = 0
+    entries.push(entry)
+    if entries.size == count { return entries.sorted_by(each => each.rank()) }
+  }
+
+  fail Shortfall { found: entries.size, obstacle: :no_more_seeds }
+}
+
+// Returns none if the order gives no puzzle, or its cape is taken or used.
+fn new_entry(order: Order, taken: [Entry], used: [Shape]) -> Entry? {
+  claim if result is some(entry) {
+    (every cape in used { not are_alike(entry.puzzle.cape, cape) }) and every other in taken {
+      not are_alike(entry.puzzle.cape, other.puzzle.cape)
+        and not are_alike(other.puzzle.cape, entry.puzzle.cape)
+    }
+  }
+
+  puzzle = try tailor.make(order)
+  if outlines.is_among(puzzle.cape, taken.map(entry => entry.puzzle.cape)) { return none }
+  if outlines.is_among(puzzle.cape, used) { return none }
+
+  prove every other in taken { not are_alike(other.puzzle.cape, puzzle.cape) } by {
+    outlines.likeness_is_mutual(other.puzzle.cape, puzzle.cape)
+  }
+
+  Entry { order, puzzle }
+}
+
+// An easier puzzle has a lower rank.
+fn Entry.rank(self) -> (Int, Int, Int, Int) {
+  turned = @puzzle.pieces.count(piece => piece.move.turn != :unturned)
+  (@puzzle.pieces.size, turned, answers.key_length(@puzzle), @order.seed)
+}
