@@ -7,9 +7,13 @@ import ./puzzles { Puzzle }
 pub const page_width = 800
 pub const ink = "#33281f"
 
-const margin = 60
 const arrow_room = 90
-const max_height = 380
+
+// The room that a figure may fill. It's centered from side to side.
+pub data Frame { left: Int, width: Int, height: Int }
+
+const sheet_margin = 60
+const on_sheet = Frame { left: sheet_margin, width: page_width - 2 * sheet_margin, height: 380 }
 
 // A color, and the darker one for its stripes.
 pub data Dye { ground: Text, stripe: Text }
@@ -34,12 +38,12 @@ data View { x: Int, y: Int, unit: Int, is_striped: Bool }
 data Stage { cape: View, square: View, arrow_x: Int, height: Int }
 
 // Both shapes get the same scale, so that pieces cut from a print of one fit the other.
-fn Stage.new(puzzle: Puzzle) -> Stage {
+fn Stage.new(puzzle: Puzzle, frame: Frame) -> Stage {
   cape = grid.bounds(puzzle.cape)
   columns = cape.width + puzzle.side
   rows = max(cape.height, puzzle.side)
-  unit = min((page_width - 2 * margin - arrow_room) / columns, max_height / rows)
-  left = (page_width - arrow_room - columns * unit) / 2
+  unit = min((frame.width - arrow_room) / columns, frame.height / rows)
+  left = frame.left + (frame.width - arrow_room - columns * unit) / 2
   middle = left + cape.width * unit
   Stage {
     cape: View {
@@ -68,16 +72,16 @@ fn Stage.show(self, cape: [Html], square: [Html]) -> Block {
   Block { svg, height: @height }
 }
 
-pub fn uncut(puzzle: Puzzle) -> Block {
-  stage = Stage(puzzle)
+pub fn uncut(puzzle: Puzzle, frame: Frame = on_sheet) -> Block {
+  stage = Stage(puzzle, frame)
   stage.show(
     [stage.cape.cloth(puzzle.cape, uncut_cloth)],
     [stage.square.cloth(puzzle.square, empty_frame)],
   )
 }
 
-pub fn in_pieces(puzzle: Puzzle) -> Block {
-  stage = Stage(puzzle)
+pub fn in_pieces(puzzle: Puzzle, frame: Frame = on_sheet) -> Block {
+  stage = Stage(puzzle, frame)
   var cape = List<Html>(), square = List<Html>()
   for at, piece in puzzle.pieces {
     cape.push(stage.cape.piece(piece.in_cape, markings[at]))

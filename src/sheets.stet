@@ -1,9 +1,8 @@
 // Sets the riddle and its key on an SVG page.
 import markup
 import ./figures { Block, ink, page_width }
-import ./grid
-import ./moves { Turn }
 import ./puzzles { Puzzle }
+import ./sentences
 
 pub type Sheet = puzzle | key | both
 
@@ -24,38 +23,14 @@ pub fn draw(sheet: Sheet, puzzle: Puzzle, footnote: Str) -> Text {
 }
 
 fn riddle(puzzle: Puzzle) -> List<Block> {
-  remnant = if puzzle.is_striped { "a striped remnant" } else { "an odd remnant" }
-  hole = if grid.hole_count(puzzle.cape) > 0 { " with a hole in it" } else { "" }
-  count = if puzzle.pieces.size == 2 { "two" } else { "three" }
-  stripes = if puzzle.is_striped { " The stripes must line up." } else { "" }
-  [
-    words("A tailor has {remnant}{hole}, and needs a square, {puzzle.side} by {puzzle.side}."),
-    words("How can it be cut along the grid into just {count} pieces that make the square?"),
-    words("Pieces may be turned, but not flipped over.{stripes}"),
-    space(32),
-    figures.uncut(puzzle),
-    space(36),
-  ]
+  sentences.riddle(puzzle).map(sentence => words(sentence))
+    + [space(32), figures.uncut(puzzle), space(36)]
 }
 
 fn key(puzzle: Puzzle) -> List<Block> {
-  var blocks: List<Block> = [words("The Key", 24), space(20), figures.in_pieces(puzzle), space(24)]
-  for at, piece in puzzle.pieces {
-    letter = figures.markings[at].letter
-    blocks.push(
-      words("Piece {letter} has {piece.in_square.size} cells, and {way_back(piece.move.turn)}.")
-    )
-  }
-
-  blocks + [space(24)]
-}
-
-// A move takes a piece from the square to the cape, and the solver goes the other way.
-table way_back(turn: Turn) -> Str {
-  :unturned       => "stays the same way up"
-  :quarter        => "takes a quarter turn counterclockwise"
-  :half           => "takes a half turn"
-  :three_quarters => "takes a quarter turn clockwise"
+  [words("The Key", 24), space(20), figures.in_pieces(puzzle), space(24)]
+    + sentences.key(puzzle).map(sentence => words(sentence))
+    + [space(24)]
 }
 
 fn space(height: Int) -> Block { Block { svg: "", height } }
