@@ -1,8 +1,8 @@
-// Draws the cape beside the square, either uncut or in pieces.
+// Draws the cape beside the square: uncut, as a hint or in pieces.
 import markup
 import ./grid { Bounds, Cell, Shape }
 import ./moves
-import ./puzzles { Puzzle }
+import ./puzzles { Piece, Puzzle }
 
 pub const page_width = 800
 pub const ink = "#33281f"
@@ -80,6 +80,30 @@ pub fn uncut(puzzle: Puzzle, frame: Frame = on_sheet) -> Block {
   )
 }
 
+pub fn hint(puzzle: Puzzle, frame: Frame) -> Block {
+  stage = Stage(puzzle, frame)
+  var cape: List<Html> = [stage.cape.cloth(puzzle.cape, uncut_cloth)]
+  var square: List<Html> = [stage.square.cloth(puzzle.square, empty_frame)]
+  for at, piece in puzzle.pieces {
+    pin = Pin(piece)
+    cape.push(stage.cape.label(pin.in_cape, markings[at].letter))
+    square.push(stage.square.label(pin.in_square, markings[at].letter))
+  }
+
+  stage.show(cape, square)
+}
+
+// One cell of a piece, and where it lies in each shape.
+data Pin { in_cape: Cell, in_square: Cell }
+
+fn Pin.new(piece: Piece) -> Pin {
+  claim piece.in_cape.has(result.in_cape) and piece.in_square.has(result.in_square)
+  claim piece.move.carries(result.in_square, result.in_cape)
+
+  in_cape = label_cell(piece.in_cape)
+  Pin { in_cape, in_square: piece.move.undo(in_cape) }
+}
+
 pub fn in_pieces(puzzle: Puzzle, frame: Frame = on_sheet) -> Block {
   stage = Stage(puzzle, frame)
   var cape = List<Html>(), square = List<Html>()
@@ -94,12 +118,18 @@ pub fn in_pieces(puzzle: Puzzle, frame: Frame = on_sheet) -> Block {
 fn View.top_left(self, cell: Cell) -> (Int, Int) { (@x + cell.x * @unit, @y + cell.y * @unit) }
 
 fn View.piece(self, shape: Shape, marking: Marking) -> Html {
-  (x, y) = @top_left(label_cell(shape))
-  size = min(@unit * 5 / 4, 26)
   """
     <g class="piece">{@cloth(shape, marking.dye)}
+    {@label(label_cell(shape), marking.letter)}</g>
+    """
+}
+
+fn View.label(self, cell: Cell, letter: Str) -> Html {
+  (x, y) = @top_left(cell)
+  size = min(@unit * 5 / 4, 26)
+  """
     <text x="{x + @unit / 2}" y="{y + @unit / 2 + size / 3}" font-size="{size}"
-      font-weight="bold">{marking.letter}</text></g>
+      font-weight="bold">{letter}</text>
     """
 }
 
@@ -131,6 +161,8 @@ fn line(path: Str) -> Html {
 
 // Picks a cell that's away from the piece's edges if it can be, and near its middle.
 fn label_cell(piece: Shape) -> Cell {
+  claim piece.has(result)
+
   cells = piece.keys()
   best = cells.min_by(cell => {
     open_sides = cell.neighbors().count(next => not piece.has(next))

@@ -43,3 +43,17 @@ test "a heavy line runs just where cloth meets no cloth, however narrow the gap"
 test "a letter lies on its piece, even if the piece's middle doesn't" {
   expect label_cell(shape_of("#...# #...# #####")) == Cell { x: 2, y: 2 }
 }
+
+test "a hint is the uncut figure, with each letter once in each shape" {
+  svg = hint(samples.hook(), on_sheet).svg.text()
+  expect svg.count(uncut_cloth.ground) == 9 and svg.count(empty_frame.ground) == 9
+  expect svg.count("M") == uncut(samples.hook()).svg.text().count("M")
+  for marking in markings {
+    expect svg.count(">{marking.letter}<") == 2 and not svg.contains(marking.dye.ground)
+  }
+}
+
+test "a hint follows one cell of a piece through its turn" {
+  piece = Piece(shape_of("## #."), moves.Move { turn: :quarter, dx: 5, dy: 7 })
+  expect Pin(piece) == Pin { in_cape: Cell { x: 5, y: 7 }, in_square: Cell { x: 0, y: 0 } }
+}

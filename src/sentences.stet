@@ -16,6 +16,12 @@ pub fn riddle(puzzle: Puzzle) -> List<Text> {
   ]
 }
 
+pub fn hint(puzzle: Puzzle) -> List<Text> {
+  List.filled_by(puzzle.pieces.size, at => {
+    "Piece {figures.markings[at].letter} {way_back(puzzle.pieces[at].move.turn)}."
+  })
+}
+
 pub fn key(puzzle: Puzzle) -> List<Text> {
   List.filled_by(puzzle.pieces.size, at => {
     piece = puzzle.pieces[at]
