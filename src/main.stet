@@ -2,7 +2,13 @@ import cli
 import io
 import random
 import ./answers
+import ./booklets { PuzzleCount }
+import ./folders
+import ./grid { Shape }
 import ./layouts { Side }
+import ./lists
+import ./outlines { are_alike }
+import ./pages
 import ./sheets { Sheet }
 import ./tailor { Order, PieceCount }
 
@@ -11,18 +17,41 @@ claim before sheets.draw(_, puzzle, _) {
   if puzzle.pieces.size == 3 and puzzle.side <= 10 { answers.has_shortest_key(puzzle) }
 }
 
+claim before pages.draw(puzzles) {
+  every puzzle in puzzles {
+    if puzzle.pieces.size == 3 and puzzle.side <= 10 { answers.has_shortest_key(puzzle) }
+  }
+}
+
+// A reader never meets one cape under two numbers of a booklet.
+claim before pages.draw(puzzles) {
+  every one in 0..puzzles.size {
+    every other in 0..puzzles.size {
+      one == other or not are_alike(puzzles[one].cape, puzzles[other].cape)
+    }
+  }
+}
+
 type Answer = yes | no
 
 // Makes a cut-and-rearrange puzzle and its key, as SVG. The seed decides whatever you leave open.
 data Options {
-  seed: Int?,            // the puzzle's number, picked at random if it's left out
-  size: Side = 8,        // cells along each side of the square
-  pieces: PieceCount?,   // how many pieces to cut
-  hole: Answer?,         // whether the cape has a hole
-  stripes: Answer?,      // whether the cloth is striped
-  sheet: Sheet = :both,  // what to draw
-  out: cli.File?,        // save the SVG here, and don't print it
+  seed: Int?,             // the puzzle's number, picked at random if it's left out
+  size: Side = 8,         // cells along each side of the square
+  pieces: PieceCount?,    // how many pieces to cut
+  hole: Answer?,          // whether the cape has a hole
+  stripes: Answer?,       // whether the cloth is striped
+  sheet: Sheet?,          // what to draw, which is both if it's left out
+  out: cli.File?,         // save the SVG here, and don't print it
+  booklet: PuzzleCount?,  // make a booklet of N different puzzles, with hints and keys
+  folder: cli.File?,      // save the booklet's pages in this empty or new folder
+  used: cli.File?,        // keep the capes in these earlier lists out of the booklet
 }
+  where booklet is none or folder is not none, "--booklet needs --folder",
+    booklet is none or out is none, "--booklet can't go with --out",
+    booklet is none or sheet is none, "--booklet can't go with --sheet",
+    booklet is not none or folder is none, "--folder needs --booklet",
+    booklet is not none or used is none, "--used needs --booklet"
 
 Options is cli.Cli {
   hole as "--hole", stripes as "--stripes", sheet as "--sheet", out as "-o --out"
@@ -58,13 +87,49 @@ fn recipe(order: Order) -> Text {
     + " --hole {yes_or_no(order.has_hole)} --stripes {yes_or_no(order.is_striped)}"
 }
 
+fn read_used(file: cli.File?) -> List<Shape> {
+  if file is some(named) { lists.read_capes(io.read(named.path())) } else { [] }
+}
+
+// Saves the pages, and then prints the list.
+fn make_booklet(options: Options, count: PuzzleCount, first_seed: Int, folder: Path) {
+  claim before pages.draw(puzzles) {
+    any read_used(_) returned used {
+      every puzzle in puzzles {
+        every cape in used { not are_alike(puzzle.cape, cape) }
+      }
+    }
+  }
+
+  claim before io.write_stdout(_) { folders.save_pages returned _ }
+
+  // The search can take minutes, so a folder that won't do is refused before it too.
+  folders.check_is_free(folder)
+  used = read_used(options.used)
+  entries = booklets.gather(count, first_seed, used, seed => order_for(options, seed))
+  folders.save_pages(folder, pages.draw(entries.map(entry => entry.puzzle)))
+
+  var list = ""
+  for at, entry in entries {
+    list += "{at + 1} {recipe(entry.order)} {lists.spell(entry.puzzle.cape)}\n"
+  }
+
+  io.write_stdout(list)
+}
+
 fn main() -> u8 {
   options = cli.read<Options>("cape") catch e { return cli.report(e) }
-  order = order_for(options, options.seed else Random.below(1_000_000))
+  seed = options.seed else Random.below(1_000_000)
+  if options.booklet is some(count) and options.folder is some(folder) {
+    make_booklet(options, count, seed, folder.path()) catch e { return io.report(1, "cape: {e}") }
+    return 0
+  }
+
+  order = order_for(options, seed)
   puzzle = tailor.make(order)
     else return io.report(1, "cape: seed {order.seed} gave no puzzle of this kind, so try another")
 
-  svg = sheets.draw(options.sheet, puzzle, recipe(order))
+  svg = sheets.draw(options.sheet else :both, puzzle, recipe(order))
   io.save_or_print(options.out?.path(), add => add(svg)) catch e {
     return io.report(1, "cape: {e}")
   }

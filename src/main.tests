@@ -1,4 +1,6 @@
-import server/scenarios { CommandResult, read_file, run_command, write_file }
+import server/scenarios {
+  CommandResult, check_concurrent, main_host, read_file, run_command, write_file,
+}
 
 fn with_tool(scene: fn()) { scenarios.run(main, autostart: false, scene) }
 
@@ -64,7 +66,17 @@ test "says when it can't save" with scenarios {
   })
 }
 
-const no_options = Options { seed: none, pieces: none, hole: none, stripes: none, out: none }
+const no_options = Options {
+  seed: none,
+  pieces: none,
+  hole: none,
+  stripes: none,
+  sheet: none,
+  out: none,
+  booklet: none,
+  folder: none,
+  used: none,
+}
 
 test "seeds alone give every kind of puzzle" {
   orders = List.filled_by(200, seed => order_for(no_options, seed))
@@ -78,4 +90,148 @@ test "an option overrides the seed, and changes nothing else" (seed: Int) {
     == Order { ..open, piece_count: 2, has_hole: true }
   expect order_for(Options { ..no_options, stripes: :no }, seed)
     == Order { ..open, is_striped: false }
+}
+
+fn files_in_book() -> List<Text> {
+  main_host()
+    .edit_disk(disk => disk.files.keys().filter(name => name.starts_with("book/")).sorted())
+}
+
+fn expect_booklet(arguments: Str, list: Str, page_count: Int) {
+  expect run_command(arguments) == CommandResult { stdout: list }
+  expect files_in_book() == List.filled_by(page_count, at => "book/page-0{at + 1}.svg")
+}
+
+// A failure prints no list, and leaves the folder as it was.
+fn expect_failure(arguments: Str, exit_code: u8, message: Str) {
+  before = files_in_book()
+  failed = run_command(arguments)
+  expect failed.exit_code == exit_code and failed.stdout == "" and failed.stderr.contains(message)
+  expect files_in_book() == before
+}
+
+test "a booklet of mixed kinds is listed easiest first" with scenarios {
+  set_time_limit(120s)
+  list = """
+    1 --seed 5 --size 6 --pieces 2 --hole no --stripes no .....##/#######/#######/##...##/####.../######./######.
+    2 --seed 1 --size 6 --pieces 2 --hole no --stripes no .######/.######/.#####./.#####./.####../#####../#####..
+    3 --seed 2 --size 6 --pieces 3 --hole yes --stripes no ####..../###...../###...../########/.#####.#/....####/....####/......##/......##
+    4 --seed 6 --size 6 --pieces 3 --hole yes --stripes yes .......#./.##..###./#########/#########/#.#######/####.....
+    5 --seed 7 --size 6 --pieces 3 --hole no --stripes no .##..##/###..##/###.###/#######/####.../####.../####.../##.....
+    6 --seed 3 --size 6 --pieces 3 --hole no --stripes no ######../#####.../#####.../..######/..#.####/....####/....##../....##../.....#..
+    7 --seed 4 --size 6 --pieces 3 --hole no --stripes no ..##./####./####./####./####./####./#####/#####/#..../###..
+
+    """
+  with_tool(
+    () => expect_booklet("--booklet 7 --folder book --seed 1 --size 6", list, page_count: 8)
+  )
+}
+
+const small_capes = "--folder book --seed 1 --size 5 --pieces 2 --hole no"
+const first_six = """
+  1 --seed 1 --size 5 --pieces 2 --hole no --stripes no .#####/.####./.###../.###../.###../.###../####..
+  2 --seed 2 --size 5 --pieces 2 --hole no --stripes no #....../###..../##...../#######/#######/....###/.....##
+  3 --seed 3 --size 5 --pieces 2 --hole no --stripes no .###/####/####/####/####/#.../###./##..
+  4 --seed 4 --size 5 --pieces 2 --hole no --stripes no #####../#####.#/#######/#######
+  5 --seed 5 --size 5 --pieces 2 --hole no --stripes no .#....../##.#####/########/########/......#.
+  6 --seed 7 --size 5 --pieces 2 --hole no --stripes no .#####/.#####/.###.#/.###../####../####..
+
+  """
+
+test "a booklet skips a seed whose cape is taken" with scenarios {
+  with_tool(() => expect_booklet("--booklet 6 {small_capes}", first_six, page_count: 7))
+}
+
+test "a booklet skips the capes of an earlier list, and one that was typed in" with scenarios {
+  used = first_six
+    + "\nprinted in May ......../####..../####..../.###.#../..##.#../..#####./..#####.\r\n##/#.\n"
+  list = """
+    1 --seed 9 --size 5 --pieces 2 --hole no --stripes no .......#/......##/########/########/###...../##....../#.......
+    2 --seed 14 --size 5 --pieces 2 --hole no --stripes no ######/######/######/##.###/##....
+    3 --seed 10 --size 5 --pieces 2 --hole no --stripes no ..#####/..#####/.####.#/#####../#####..
+
+    """
+  with_tool(() => {
+    write_file("used.txt", used)
+    expect_booklet("--booklet 3 {small_capes} --used used.txt", list, page_count: 4)
+    expect read_file("used.txt") == used
+  })
+}
+
+test "a booklet of one puzzle has a page for each section" with scenarios {
+  set_time_limit(120s)
+  options = "--seed 3 --size 12 --pieces 3 --hole yes --stripes yes"
+  list = "1 {options} "
+    + ".##............./.###............/.###############/.###############/"
+    + ".###############/#########.######/################/###############./"
+    + ".############.../.############.../.############.../.############...\n"
+  with_tool(() => expect_booklet("--booklet 1 --folder book {options}", list, page_count: 3))
+}
+
+test "with no seed, each run makes a new booklet" with scenarios {
+  with_tool(() => {
+    one = run_command("--booklet 1 --size 5 --pieces 2 --folder years/one")
+    other = run_command("--booklet 1 --size 5 --pieces 2 --folder years/other")
+    expect one.exit_code == 0 and other.exit_code == 0 and one.stdout != other.stdout
+  })
+}
+
+test "a booklet that can't be filled says how many puzzles were found" with scenarios {
+  set_time_limit(120s)
+  with_tool(() => {
+    expect_failure(
+      "--booklet 11 --folder book --seed 1 --size 5 --pieces 2 --hole yes --stripes yes",
+      1,
+      "found 10 ",
+    )
+    expect_failure("--booklet 2 --folder book --seed 9223372036854775807 --size 5", 1, "found 1 ")
+  })
+}
+
+test "a list of used capes has to be there, and well formed" with scenarios {
+  arguments = "--booklet 2 --folder book --seed 1 --size 5 --used used.txt"
+  with_tool(() => {
+    expect_failure(arguments, 1, "used.txt")
+    write_file("used.txt", "##/#.\n\n###/##\n")
+    expect_failure(arguments, 1, "line 3 ")
+  })
+}
+
+test "a folder that holds anything, or a file in its place, is left alone" with scenarios {
+  path = each("book/page-09.svg", "book/page-01.svg", "book/.hidden", "book/old/notes", "book")
+  with_tool(() => {
+    write_file(path, "an old key\n")
+    expect_failure("--booklet 2 --folder book --seed 1 --size 5", 1, "book")
+    expect read_file(path) == "an old key\n"
+  })
+}
+
+test "refuses a booklet's options where they don't belong" with scenarios {
+  with_tool(() => {
+    expect_failure("--booklet 2 --folder book --seed 1 --sheet both", 2, "with --sheet")
+    expect_failure("--booklet 2 --folder book -o cape.svg", 2, "with --out")
+    expect_failure("--booklet 2", 2, "needs --folder")
+    expect_failure("--folder book", 2, "--folder needs")
+    expect_failure("--used used.txt", 2, "--used needs")
+    expect_failure("--booklet 0 --folder book", 2, "--booklet")
+    expect_failure("--booklet 61 --folder book", 2, "--booklet")
+  })
+}
+
+test "no list is printed if the disk fills up partway" with scenarios {
+  with_tool(() => {
+    main_host().edit_disk(disk => { disk.free_bytes = 15_000 })
+    failed = run_command("--booklet 2 {small_capes}")
+    expect failed.exit_code == 1 and failed.stdout == "" and failed.stderr.contains("page-02.svg")
+  })
+}
+
+test "two booklets that race for one folder never mix" with scenarios {
+  set_time_limit(120s)
+  with_tool(
+    () => check_concurrent(
+      "--booklet 3 {small_capes}",
+      "--booklet 1 --folder book --seed 9 --size 5 --pieces 2",
+    )
+  )
 }
