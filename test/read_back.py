@@ -272,7 +272,8 @@ cases += [(5, 8, 2, "no", "no"), (50, 5, 2, "yes", "no")]
 # The largest size, with the most extreme seeds.
 cases += [(2**63 - 1, 16, 2, "no", "no"), (-(2**63), 16, 3, "yes", "yes")]
 
-with ThreadPoolExecutor(4) as pool:
-    for case, svg in zip(cases, pool.map(draw, cases)):
-        print(options_for(*case), flush=True)
-        check(xml.fromstring(svg), *case)
+if __name__ == "__main__":
+    with ThreadPoolExecutor(4) as pool:
+        for case, svg in zip(cases, pool.map(draw, cases)):
+            print(options_for(*case), flush=True)
+            check(xml.fromstring(svg), *case)
