@@ -111,10 +111,10 @@ fn Section.page(self, number: Int, rows: [Html]) -> Text {
       """)
   }
 
-  // The grid takes this stroke width, without which it would be too faint in print.
+  // Letters take this fill and the grid this stroke width, so both show on a dark stripe in gray.
   svg: Html = """
     <svg xmlns="http://www.w3.org/2000/svg" width="{width / mm}mm" height="{height / mm}mm"
-      viewBox="0 0 {width} {height}" fill="{ink}" stroke-width="1.5"
+      viewBox="0 0 {width} {height}" fill="#000000" stroke-width="1.5"
       font-family="Georgia, serif" text-anchor="middle">
     <rect width="{width}" height="{height}" fill="#ffffff"/>
     {centered(@heading, margin + 40, 42)}{placed}{centered("Page {number}", height - margin - 2, 19)}</svg>

@@ -141,6 +141,16 @@ def check_layout(page):
         assert a[2] < b[0] or b[2] < a[0] or a[3] < b[1] or b[3] < a[1], f"{a} overlaps {b}"
 
 
+def brightness(color):
+    shares = [int(color[at : at + 2], 16) / 255 for at in (1, 3, 5)]
+    return 0.05 + sum(weight * share**2.2 for weight, share in zip((0.21, 0.72, 0.07), shares))
+
+
+def check_contrast(page):
+    darkest = min(map(brightness, {rect.get("fill") for rect in page.findall(".//{*}rect")}))
+    assert darkest / brightness(page.get("fill")) >= 4.5, "a letter is faint in black and white"
+
+
 def check_pages(pages, sheets):
     checks = {"Puzzle": check_puzzle, "Hint": check_hint, "Key": check_key}
     numbered = list(enumerate(sheets, 1))
@@ -151,6 +161,7 @@ def check_pages(pages, sheets):
     ]
     for page_number, (page, (noun, entries)) in enumerate(zip(pages, plan, strict=True), 1):
         check_layout(page)
+        check_contrast(page)
         heading, foot = page.findall("{*}text")
         assert heading.text == f"{noun}s" and foot.text == f"Page {page_number}"
         assert b"--" not in xml.tostring(page), "the page shows an option"
