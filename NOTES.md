@@ -16,7 +16,7 @@ None.
 8. Every size and kind of puzzle can be made.
 9. No cape comes twice in a booklet, or repeats a used one, however it's turned or mirrored.
 10. Each hint and key in a booklet is true of the puzzle with its number.
-11. A puzzle in a booklet is the one that its seed gives on a single sheet, and keeps all of these rules.
+11. A puzzle in a booklet is the one that its seed gives on a single sheet, and keeps these rules.
 
 ## Other rules
 - A two-piece shortcut counts even if it spoils the stripes. One that flips a piece over doesn't.
@@ -40,10 +40,11 @@ None.
 - A booklet's hints and keys lie in four rows, with the words on the left. Every page repeats its
   section's heading, and is white where a single sheet is cream.
 - A hint's letter marks the cell of the cape that has that letter in the key.
-- The booklet's folder, and any above it, is made only once all the puzzles are found. A hidden file or
-  an empty folder in it counts as something. Of two runs that race for one folder, one fails and writes nothing.
+- The booklet's folder, and any above it, is made only once all the puzzles are found. A hidden file
+  or an empty folder in it counts as something. Of two runs that race for one folder, one fails and
+  writes nothing.
 - Seeds run out after 9223372036854775807, and don't wrap around.
-- In a `--used` file, blank lines count toward a line's number, and the first bad line is the one that's
-  named. A byte-order mark at the start is skipped, and words before the last needn't be UTF-8. A cape
-  there needn't be one piece of cloth.
+- In a `--used` file, a line ends with LF or CR LF. Blank lines count toward a line's number, and the
+  first bad line is the one that's named. A byte-order mark at the start is skipped, and words before
+  the last needn't be UTF-8. A cape there needn't be one piece of cloth.
 - If the list can't be printed, that's a failed write: the command exits with 1, and the pages stay.

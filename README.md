@@ -18,6 +18,27 @@ puzzle usually takes under a second, and three pieces at size 10 or more can tak
 Up to size 10, no answer takes less cutting than a three-piece key, counting the cell edges that are
 cut. **Above size 10, a reader may find a shorter answer than a three-piece key.**
 
+## Booklets
+    out/cape --booklet 12 --folder spring > spring.txt
+    out/cape --booklet 12 --folder summer --used spring.txt > summer.txt
+
+`--booklet` makes 1 to 60 puzzles with different capes, trying `--seed` and then each next seed. Capes
+that match when turned or mirrored count as one. The puzzles are numbered easiest first: fewer pieces,
+then fewer turned pieces, then the shorter key, then the lower seed. The folder has to be empty or new,
+and gets A4 pages from `page-01.svg` on, with puzzles two to a page, and then hints and keys four to a
+page. A hint shows where one cell of each piece goes, and says how the piece turns.
+
+The command then lists each puzzle's number, the options for its single sheet, and its cape:
+
+    4 --seed 4 --size 5 --pieces 2 --hole no --stripes no #####../#####.#/#######/#######
+
+`--used` names a file of earlier lists, pasted together, whose capes are left out. Only the last word of
+each line counts, so you can also type in a bare cape.
+
+If 200 seeds in a row add nothing, the command fails and says how many puzzles it found. That happens
+soonest with two pieces and a small square. The largest booklet, 60 three-piece puzzles of size 16,
+takes about two minutes. The hints and keys of its tallest capes have cells of about 2 mm.
+
 ## How it works
 src/tailor.stet cuts a square roughly, heaps the pieces together, and shifts the seams until they fit.
 src/puzzles.stet accepts the result only if it keeps the rules and src/shortcuts.stet finds no easier
@@ -27,6 +48,9 @@ one of ten that src/taste.stet likes best, passing over any that src/straight_cu
 Up to size 10, src/answers.stet also has to confirm that a three-piece key is the shortest answer.
 For that, src/trios.stet lists the ways that three pieces could move, and src/pairings.stet tries
 sharing the cells out among them.
+
+For a booklet, src/booklets.stet chooses the puzzles, src/outlines.stet spots repeats, and
+src/pages.stet lays them out with the same figures and sentences as a single sheet.
 
 ## What you can rely on
 The proofs are about calls that return, so they don't rule out a panic. They end at the puzzle that's
@@ -43,6 +67,11 @@ handed over to be drawn.
   the options that were given.
 - `accept` returns the pieces that it was given, and refuses them only for a flaw that they have. That
   leaves out its refusal of two pieces for having a second answer, which is only tested.
+- Two capes count as one exactly when one can be turned, mirrored and slid onto the other.
+- No cape comes twice among the puzzles chosen for a booklet, or repeats one that was read from
+  `--used`. Reading that file is only tested.
+- The two cells chosen for a hint's letter are a cell of the piece in the cape, and the place in the
+  square where the key puts that cell.
 
 **Checked on every puzzle,** with a proof that no puzzle is made without these being true
 - The pieces cover both shapes exactly, with no gaps or overlaps.
@@ -60,6 +89,11 @@ handed over to be drawn.
 - The drawing. test/read_back.py reads back the SVG of 58 puzzles, of every size and kind. It checks
   the cut lines, pieces, colors, letters, stripes and turns, and solves each cape by a method of its
   own to look for an easier way.
+- A booklet's seeds, order, list and pages. test/booklets.py puts three booklets together from single
+  sheets, and compares each puzzle, hint and key with its sheet. It checks margins and overlaps too,
+  with an estimate of the words' width. slow/largest_booklet.py does the same for the largest booklet.
+- That a booklet gives up after 200 seeds, leaves a folder that holds anything alone, and doesn't mix
+  with another that's being saved.
 - That two straight cuts don't solve a three-piece puzzle. Each one is searched, but that search isn't
   proved. test/read_back.py tries the cuts again, by another method.
 - That no shorter answer lines its stripes up some other way, as by starting them on the square's other
