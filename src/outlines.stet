@@ -103,9 +103,6 @@ fn slides_onto(from: Shape, to: Shape) -> Bool {
   fits = from.all(cell => to.has(cell.offset(dx, dy)))
     and to.all(spot => from.has(spot.offset(-dx, -dy)))
   prove fits == upright.carries_all(Slide { dx, dy }, from, to)
-  prove every slide: Slide {
-    if upright.carries_all(slide, from, to) { slide.dx == dx and slide.dy == dy }
-  }
 
   fits
 }

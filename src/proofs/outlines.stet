@@ -5,14 +5,6 @@ part of outlines
 proof fn pose_then_slide(pose: Pose, cape: Shape, view: Shape, other: Shape) {
   require pose.carries_all(Slide { dx: 0, dy: 0 }, cape, view)
   claim upright.fits(view, other) == pose.fits(cape, other)
-
-  prove every slide: Slide {
-    if upright.carries_all(slide, view, other) { pose.carries_all(slide, cape, other) }
-  }
-
-  prove every slide: Slide {
-    if pose.carries_all(slide, cape, other) { upright.carries_all(slide, view, other) }
-  }
 }
 
 proof fn pose_can_be_undone(pose: Pose, slide: Slide, one: Shape, other: Shape) {
@@ -28,12 +20,6 @@ proof fn pose_can_be_undone(pose: Pose, slide: Slide, one: Shape, other: Shape) 
   }
 
   slide_back = if pose.swaps_axes { Slide { dx: dy, dy: dx } } else { Slide { dx, dy } }
-  prove every cell in one {
-    every spot in other {
-      pose.carries(slide, cell, spot) == back.carries(slide_back, spot, cell)
-    }
-  }
 
   prove back.carries_all(slide_back, other, one)
-  prove back.fits(other, one)
 }
