@@ -1,7 +1,11 @@
 # Notes
 
 ## Open questions
-None.
+- **What if two picks give one cape, or a pick's cape is in `--used`?** The ticket doesn't say, and no
+  booklet could keep both rule 9 and rule 12. So the command exits with 1, names the seeds, and writes
+  nothing. To reprint a favorite, take its line out of the `--used` file.
+- **Is it a mistake to name one seed twice in `--pick`?** We say no. It's one pick, and takes one place,
+  so `--booklet 1 --pick 40,40` makes a booklet.
 
 ## Rules that must always hold
 1. The same pieces cover the square and the cape exactly, with no gaps or overlaps.
@@ -17,6 +21,8 @@ None.
 9. No cape comes twice in a booklet, or repeats a used one, however it's turned or mirrored.
 10. Each hint and key in a booklet is true of the puzzle with its number.
 11. A puzzle in a booklet is the one that its seed gives on a single sheet, and keeps these rules.
+12. A booklet that's made has exactly N puzzles, with every picked one among them.
+13. The order of the picks never changes the booklet.
 
 ## Other rules
 - A two-piece shortcut counts even if it spoils the stripes. One that flips a piece over doesn't.
@@ -48,3 +54,7 @@ None.
   first bad line is the one that's named. A byte-order mark at the start is skipped, and words before
   the last needn't be UTF-8. A cape there needn't be one piece of cloth.
 - If the list can't be printed, that's a failed write: the command exits with 1, and the pages stay.
+- If `--pick` is given more than once, all of its lists count.
+- Picks are tried from the lowest seed up, before any other seed, and the first that won't do is named.
+- While the places left over are filled, a seed that's picked, or has a pick's cape, counts toward the
+  200 that add nothing. If the booklet can't be filled, the picks count among the puzzles found.
