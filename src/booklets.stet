@@ -29,6 +29,20 @@ pub Shortfall is Shown {
   }
 }
 
+// Why a picked seed can't be in the booklet.
+pub type Objection = no_puzzle | used_cape | same_cape_as(Int)
+pub data BadPick { seed: Int, objection: Objection }
+
+pub BadPick is Shown {
+  fn text(self) -> LogLine {
+    match @objection {
+      :no_puzzle => "picked seed {@seed} gave no puzzle of this kind"
+      :used_cape => "picked seed {@seed} gives one of the used capes"
+      :same_cape_as(other) => "picked seeds {other} and {@seed} give the same cape"
+    }
+  }
+}
+
 pub spec fn has_no_repeats(entries: [Entry]) -> Bool {
   every one in 0..entries.size {
     every other in 0..entries.size {
@@ -43,22 +57,36 @@ pub spec fn avoids(entries: [Entry], used: [Shape]) -> Bool {
   }
 }
 
-// Tries each seed from the first on, and returns the puzzles with the easiest first.
+// Takes the picks, fills any places left by trying each seed from the first on, and returns the
+// puzzles with the easiest first.
 pub fn gather(
   count: PuzzleCount,
+  picks: [Int],
   first_seed: Int,
   used: [Shape],
   order_for: fn(Int) -> Order,
 ) -> List<Entry> {
+  require picks.size <= count
   claim if succeeds {
     result.size == count and has_no_repeats(result) and avoids(result, used)
   }
 
   var entries = List<Entry>(), misses = 0
+  for seed in picks {
+    invariant has_no_repeats(entries) and avoids(entries, used)
+
+    entry = new_entry(order_for(seed), entries, used) catch objection {
+      fail BadPick { seed, objection }
+    }
+
+    entries.push(entry)
+  }
+
   for seed in first_seed..=Int.max_value() {
     invariant has_no_repeats(entries) and avoids(entries, used)
 
-    entry = new_entry(order_for(seed), entries, used) else {
+    if entries.size == count { break }
+    entry = new_entry(order_for(seed), entries, used) catch _ {
       misses += 1
       if misses == max_misses {
         fail Shortfall { found: entries.size, obstacle: :nothing_new }
@@ -69,24 +97,32 @@ pub fn gather(
 
     misses = 0
     entries.push(entry)
-    if entries.size == count { return entries.sorted_by(each => each.rank()) }
   }
 
-  fail Shortfall { found: entries.size, obstacle: :no_more_seeds }
+  if entries.size < count {
+    fail Shortfall { found: entries.size, obstacle: :no_more_seeds }
+  }
+
+  entries.sorted_by(each => each.rank())
 }
 
-// Returns none if the order gives no puzzle, or its cape is taken or used.
-fn new_entry(order: Order, taken: [Entry], used: [Shape]) -> Entry? {
-  claim if result is some(entry) {
-    (every cape in used { not are_alike(entry.puzzle.cape, cape) }) and every other in taken {
-      not are_alike(entry.puzzle.cape, other.puzzle.cape)
-        and not are_alike(other.puzzle.cape, entry.puzzle.cape)
+// Fails if the order gives no puzzle, or its cape is taken or used.
+fn new_entry(order: Order, taken: [Entry], used: [Shape]) -> Entry {
+  claim if succeeds {
+    (every cape in used { not are_alike(result.puzzle.cape, cape) }) and every other in taken {
+      not are_alike(result.puzzle.cape, other.puzzle.cape)
+        and not are_alike(other.puzzle.cape, result.puzzle.cape)
     }
   }
 
-  puzzle = try tailor.make(order)
-  if outlines.is_among(puzzle.cape, taken.map(entry => entry.puzzle.cape)) { return none }
-  if outlines.is_among(puzzle.cape, used) { return none }
+  puzzle = tailor.make(order) else fail Objection.no_puzzle
+  for other in taken {
+    if outlines.is_among(puzzle.cape, [other.puzzle.cape]) {
+      fail Objection.same_cape_as(other.order.seed)
+    }
+  }
+
+  if outlines.is_among(puzzle.cape, used) { fail Objection.used_cape }
 
   prove every other in taken { not are_alike(other.puzzle.cape, puzzle.cape) } by {
     outlines.likeness_is_mutual(other.puzzle.cape, puzzle.cape)

@@ -106,7 +106,7 @@ fn make_booklet(options: Options, count: PuzzleCount, first_seed: Int, folder: P
   // The search can take minutes, so a folder that won't do is refused before it too.
   folders.check_is_free(folder)
   used = read_used(options.used)
-  entries = booklets.gather(count, first_seed, used, seed => order_for(options, seed))
+  entries = booklets.gather(count, [], first_seed, used, seed => order_for(options, seed))
   folders.save_pages(folder, pages.draw(entries.map(entry => entry.puzzle)))
 
   var list = ""
