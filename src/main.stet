@@ -9,6 +9,7 @@ import ./layouts { Side }
 import ./lists
 import ./outlines { are_alike }
 import ./pages
+import ./picks { SeedList }
 import ./sheets { Sheet }
 import ./tailor { Order, PieceCount }
 
@@ -46,15 +47,23 @@ data Options {
   booklet: PuzzleCount?,  // make a booklet of N different puzzles, with hints and keys
   folder: cli.File?,      // save the booklet's pages in this empty or new folder
   used: cli.File?,        // keep the capes in these earlier lists out of the booklet
+  pick: List<SeedList>,   // put the puzzles of these seeds in the booklet, as in 40,17,203
 }
   where booklet is none or folder is not none, "--booklet needs --folder",
     booklet is none or out is none, "--booklet can't go with --out",
     booklet is none or sheet is none, "--booklet can't go with --sheet",
     booklet is not none or folder is none, "--folder needs --booklet",
-    booklet is not none or used is none, "--used needs --booklet"
+    booklet is not none or used is none, "--used needs --booklet",
+    booklet is not none or pick.is_empty(), "--pick needs --booklet",
+    booklet is not some(count) or picks.merge(pick).size <= count,
+    "--pick has more seeds than --booklet has puzzles"
 
 Options is cli.Cli {
-  hole as "--hole", stripes as "--stripes", sheet as "--sheet", out as "-o --out"
+  hole as "--hole",
+  stripes as "--stripes",
+  sheet as "--sheet",
+  out as "-o --out",
+  pick as "--pick SEEDS"
 }
 
 fn order_for(options: Options, seed: Int) -> Order {
@@ -106,7 +115,8 @@ fn make_booklet(options: Options, count: PuzzleCount, first_seed: Int, folder: P
   // The search can take minutes, so a folder that won't do is refused before it too.
   folders.check_is_free(folder)
   used = read_used(options.used)
-  entries = booklets.gather(count, [], first_seed, used, seed => order_for(options, seed))
+  picked = picks.merge(options.pick)
+  entries = booklets.gather(count, picked, first_seed, used, seed => order_for(options, seed))
   folders.save_pages(folder, pages.draw(entries.map(entry => entry.puzzle)))
 
   var list = ""

@@ -76,6 +76,7 @@ const no_options = Options {
   booklet: none,
   folder: none,
   used: none,
+  pick: [],
 }
 
 test "seeds alone give every kind of puzzle" {
@@ -234,4 +235,118 @@ test "two booklets that race for one folder never mix" with scenarios {
       "--booklet 1 --folder book --seed 9 --size 5 --pieces 2",
     )
   )
+}
+
+test "picks are listed among the rest, easiest first" with scenarios {
+  set_time_limit(120s)
+  list = """
+    1 --seed 17 --size 6 --pieces 2 --hole yes --stripes no ######.../###.###../.######../..######./...######/...######
+    2 --seed 1 --size 6 --pieces 2 --hole no --stripes no .######/.######/.#####./.#####./.####../#####../#####..
+    3 --seed 40 --size 6 --pieces 3 --hole no --stripes no .........##/........###/...########/#.#########/###########/##.........
+    4 --seed 2 --size 6 --pieces 3 --hole yes --stripes no ####..../###...../###...../########/.#####.#/....####/....####/......##/......##
+    5 --seed 203 --size 6 --pieces 3 --hole no --stripes no #.#....../####...../#########/#########/###..####/###...##.
+    6 --seed 3 --size 6 --pieces 3 --hole no --stripes no ######../#####.../#####.../..######/..#.####/....####/....##../....##../.....#..
+
+    """
+  with_tool(
+    () => expect_booklet(
+      "--booklet 6 --folder book --seed 1 --size 6 --pick 40,17,203",
+      list,
+      page_count: 7,
+    )
+  )
+}
+
+test "picks alone can fill a booklet, whatever the seed" with scenarios {
+  set_time_limit(120s)
+  list = """
+    1 --seed 17 --size 8 --pieces 2 --hole yes --stripes no #######../#######../#######../.#.####../.#######./.#######./.########/.########/.########
+    2 --seed 40 --size 8 --pieces 3 --hole no --stripes no ..#######/..#######/..#######/..#######/..#######/..#######/..#####../#######../.####..../..###..../..###....
+    3 --seed 203 --size 8 --pieces 3 --hole no --stripes no ...###..../...#######/...#######/...#######/..########/..######../..######../########../########../....####..
+
+    """
+  with_tool(() => expect_booklet("--booklet 3 --folder book --pick 203,17,40", list, page_count: 4))
+}
+
+test "the places that picks leave aren't filled with used capes" with scenarios {
+  set_time_limit(120s)
+  options = "--seed 1 --size 7 --pieces 3 --hole no --pick 90 --used used.txt"
+  used = """
+    1 --seed 2 --size 7 --pieces 3 --hole no --stripes no ..###.../..###.../..###.../..###.../#####.../#####.../######../#######./########/###...../###.....
+    2 --seed 1 --size 7 --pieces 3 --hole no --stripes no ..####.###/..########/.########./######..../######..../######..../######..../#........./#.........
+
+    """
+  list = """
+    1 --seed 90 --size 7 --pieces 3 --hole no --stripes yes ...###..../....##..../....###.../....####../....######/##..######/###.######/#######.../#######...
+    2 --seed 3 --size 7 --pieces 3 --hole no --stripes no ..........##/.........###/....########/..#######.##/#########.../#########.../#########...
+    3 --seed 5 --size 7 --pieces 3 --hole no --stripes no ....##/...###/...###/....##/....##/.#..##/.#####/.#####/######/######/######/###.../###...
+    4 --seed 4 --size 7 --pieces 3 --hole no --stripes no .......#/......##/....####/########/########/####..../####..../####..../####..../#####.../..###.../..##....
+
+    """
+  with_tool(() => {
+    write_file("used.txt", used)
+    expect_booklet("--booklet 4 --folder book {options}", list, page_count: 4)
+  })
+}
+
+test "a pick follows the booklet's options, and may be negative" with scenarios {
+  set_time_limit(120s)
+  options = "--seed 1 --size 8 --pieces 2 --hole yes --stripes yes --pick 500,-3"
+  list = """
+    1 --seed -3 --size 8 --pieces 2 --hole yes --stripes yes ########/########/.#######/..######/..######/..######/..###.##/..######/..######/..######
+    2 --seed 1 --size 8 --pieces 2 --hole yes --stripes yes ##......./###....../#########/#########/###.#####/#########/#########/#########/.....####/.......##
+    3 --seed 500 --size 8 --pieces 2 --hole yes --stripes yes ...####/..#####/#######/#######/#######/####.##/#######/#######/#######/#######
+
+    """
+  with_tool(() => expect_booklet("--booklet 3 --folder book {options}", list, page_count: 4))
+}
+
+test "the last seed can fill the place that a pick leaves" with scenarios {
+  set_time_limit(120s)
+  options = "--seed 9223372036854775807 --size 5 --pick 12"
+  list = """
+    1 --seed 12 --size 5 --pieces 2 --hole no --stripes no #######/#######/#.#####/..#####
+    2 --seed 9223372036854775807 --size 5 --pieces 3 --hole no --stripes yes ######../######../######../.....##./.....###/......##
+
+    """
+  with_tool(() => expect_booklet("--booklet 2 --folder book {options}", list, page_count: 3))
+}
+
+test "picks may come in any order, and more than once" with scenarios {
+  picked = each("7,5,4,3,2,1", "4,4,+4", "1,2,3,4,5,7,1")
+  with_tool(
+    () => expect_booklet("--booklet 6 {small_capes} --pick {picked}", first_six, page_count: 7)
+  )
+}
+
+test "a second --pick adds to the first" with scenarios {
+  options = "--booklet 3 --seed 1 --size 5 --pieces 2"
+  with_tool(() => {
+    joined = run_command("{options} --folder one --pick -3,40,17")
+    expect joined.exit_code == 0
+    expect run_command("{options} --folder other --pick 17 --pick -3,40") == joined
+  })
+}
+
+test "a pick that would repeat a cape is named, and no booklet is made" with scenarios {
+  picked = each("1,2,6", "6,2,1")
+  arguments = "--booklet 4 {small_capes} --pick {picked}"
+  with_tool(() => {
+    expect_failure(arguments, 1, "picked seeds 1 and 6 give the same cape")
+    write_file("used.txt", first_six)
+    expect_failure("{arguments} --used used.txt", 1, "picked seed 1 gives one of the used capes")
+  })
+}
+
+test "refuses picks with no booklet, too many picks, and a list that isn't seeds" with scenarios {
+  with_tool(() => {
+    expect_failure("--seed 1 --pick 4", 2, "--pick needs --booklet")
+    expect_failure("--booklet 2 --folder book --size 6 --pick 40,17,203", 2, "more seeds than")
+    expect_failure("--booklet 5 --folder book --size 6 --pick 40,,17", 2, "joined by commas")
+    expect_failure("--booklet 5 --folder book --size 6 --pick=", 2, "joined by commas")
+  })
+}
+
+test "the help describes --pick" with scenarios {
+  with_tool(() => { expect run_command("--help").stdout.contains("--pick SEEDS") })
 }

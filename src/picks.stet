@@ -1,0 +1,25 @@
+// Reads the seeds that an editor has picked for a booklet.
+
+// Whole numbers joined by commas, as in "40,17,203".
+pub data SeedList { seeds: List<Int> }
+
+pub SeedList is Shown {
+  fn text(self) -> Text { @seeds.map(seed => "{seed}").join(",") }
+}
+
+pub SeedList is FromText {
+  misfit = "has to be seeds joined by commas, as in 40,17,203"
+
+  fn read(text: Str) -> SeedList? {
+    var seeds = List<Int>()
+    for item in text.split(',') { seeds.push(try item.to_int()) }
+    SeedList { seeds }
+  }
+}
+
+// Returns each seed once, with the lowest first, so that nothing depends on how they were listed.
+pub fn merge(lists: [SeedList]) -> List<Int> {
+  var seeds = lists.flat_map(list => list.seeds).sorted()
+  seeds.dedup()
+  seeds
+}
