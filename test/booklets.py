@@ -6,6 +6,7 @@ import re
 import subprocess
 import tempfile
 import xml.etree.ElementTree as xml
+from pathlib import Path
 
 from read_back import CLOCKWISE_TURNS, box, cell_at, drop_of, grid_of, read_cloth, turned
 from three_pieces import cut_length
@@ -62,15 +63,16 @@ class Sheet:
         self.rank = len(self.turns), turned_count, cut_length(owners), seed
 
 
-def choose_sheets(count, first_seed, options, used):
-    chosen, taken = [], set(map(outline, used))
+def choose_sheets(count, first_seed, options, used, picks):
+    chosen = [Sheet(seed, options) for seed in picks]
+    taken = set(map(outline, used)) | {outline(sheet.cape) for sheet in chosen}
     for seed in itertools.count(first_seed):
+        if len(chosen) == count:
+            return sorted(chosen, key=lambda sheet: sheet.rank)
         sheet = Sheet(seed, options)
         if outline(sheet.cape) not in taken:
             taken.add(outline(sheet.cape))
             chosen.append(sheet)
-        if len(chosen) == count:
-            return sorted(chosen, key=lambda sheet: sheet.rank)
 
 
 def check_puzzle(words, shown, sheet):
@@ -171,9 +173,11 @@ def check_pages(pages, sheets):
             checks[noun](words, figures(row), sheet)
 
 
-def check_booklet(count, seed, options, used=()):
+def check_booklet(count, seed, options, used=(), picks=()):
     """Returns the booklet's capes."""
     command = f"--booklet {count} --seed {seed} {options}"
+    if picks:
+        command += f" --pick {','.join(map(str, picks))}"
     print(command, flush=True)
     with tempfile.TemporaryDirectory(dir=".") as desk:
         with open(f"{desk}/used.txt", "w") as file:
@@ -183,11 +187,20 @@ def check_booklet(count, seed, options, used=()):
         assert names == [f"page-{at + 1:02}.svg" for at in range(len(names))]
         pages = [xml.parse(f"{desk}/book/{name}").getroot() for name in names]
 
-    sheets = choose_sheets(count, seed, options, used)
+    sheets = choose_sheets(count, seed, options, used, picks)
     lines = [f"{at + 1} {sheet.footnote} {spell(sheet.cape)}\n" for at, sheet in enumerate(sheets)]
     assert printed == "".join(lines)
     check_pages(pages, sheets)
     return [sheet.cape for sheet in sheets]
+
+
+def check_every_order(options, picks):
+    booklets = set()
+    for order in itertools.permutations(picks):
+        with tempfile.TemporaryDirectory(dir=".") as book:
+            printed = run(f"{options} --folder {book} --pick {','.join(map(str, order))}")
+            booklets.add((printed, *(page.read_bytes() for page in sorted(Path(book).iterdir()))))
+    assert len(booklets) == 1, "the order of the picks changes the booklet"
 
 
 if __name__ == "__main__":
@@ -196,6 +209,11 @@ if __name__ == "__main__":
     mirrored = [{(y, x): color for (x, y), color in cape.items()} for cape in capes]
     used = [turned(cape, at % 4) for at, cape in enumerate(mirrored)]
     check_booklet(5, -5, "--size 5 --pieces 2", used)
+
+    # Picks before, among and after the seeds that fill the rest. Seed 6 has seed 1's cape.
+    check_booklet(9, 1, "--size 5 --pieces 2 --hole no", picks=[203, 6, -3, 2])
+    check_booklet(3, 1, "--size 6", picks=[40, 17, 203])
+    check_every_order("--booklet 6 --seed 1 --size 5 --pieces 2 --hole no", [203, 6, -3, 2])
 
     # The largest size. Seed 8's cape has 30 rows, as many as any of the first 240 seeds'.
     check_booklet(3, 6, "--size 16")
