@@ -12,6 +12,7 @@ pub type PuzzleCount = Int where 1 <= it <= 60
 const max_misses = 200
 
 pub type Entry { pub readonly order: Order, pub readonly puzzle: Puzzle }
+  claim @order.gives(@puzzle)
   claim @order.is_filled_by(@puzzle)
   claim taste.is_far_from_square(@puzzle.side, @puzzle.cape)
   claim if @puzzle.pieces.size == 3 and @puzzle.side <= 10 { answers.has_shortest_key(@puzzle) }
@@ -71,9 +72,17 @@ pub fn gather(
     result.size == count and has_no_repeats(result) and avoids(result, used)
   }
 
+  claim if succeeds {
+    every seed in picks {
+      any entry in result { entry.order == order_for(seed) }
+    }
+  }
+
   var entries = List<Entry>(), misses = 0
-  for seed in picks {
+  for at, seed in picks {
     invariant has_no_repeats(entries) and avoids(entries, used)
+    invariant entries.size == at
+    invariant every done in 0..at { entries[done].order == order_for(picks[done]) }
 
     entry = new_entry(order_for(seed), entries, used) catch objection {
       fail BadPick { seed, objection }
@@ -84,6 +93,8 @@ pub fn gather(
 
   for seed in first_seed..=Int.max_value() {
     invariant has_no_repeats(entries) and avoids(entries, used)
+    invariant picks.size <= entries.size <= count
+    invariant every at, pick in picks { entries[at].order == order_for(pick) }
 
     if entries.size == count { break }
     entry = new_entry(order_for(seed), entries, used) catch _ {
@@ -108,12 +119,25 @@ pub fn gather(
 
 // Fails if the order gives no puzzle, or its cape is taken or used.
 fn new_entry(order: Order, taken: [Entry], used: [Shape]) -> Entry {
+  claim if succeeds { result.order == order }
+
   claim if succeeds {
     (every cape in used { not are_alike(result.puzzle.cape, cape) }) and every other in taken {
       not are_alike(result.puzzle.cape, other.puzzle.cape)
         and not are_alike(other.puzzle.cape, result.puzzle.cape)
     }
   }
+
+  // A seed is refused only for a reason that's true of it.
+  claim succeeds
+    or fails Objection(objection) and match objection {
+      :no_puzzle => tailor.make(order) is none
+      :used_cape => tailor.make(order) is some(made)
+        and any cape in used { are_alike(made.cape, cape) }
+      :same_cape_as(seed) => tailor.make(order) is some(made) and any other in taken {
+        other.order.seed == seed and are_alike(made.cape, other.puzzle.cape)
+      }
+    }
 
   puzzle = tailor.make(order) else fail Objection.no_puzzle
   for other in taken {

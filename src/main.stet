@@ -110,6 +110,15 @@ fn make_booklet(options: Options, count: PuzzleCount, first_seed: Int, folder: P
     }
   }
 
+  // The editor gets as many puzzles as were ordered, and each favorite as its single sheet has it.
+  claim before pages.draw(puzzles) {
+    puzzles.size == count and every given in options.pick {
+      every seed in given.seeds {
+        any puzzle in puzzles { order_for(options, seed).gives(puzzle) }
+      }
+    }
+  }
+
   claim before io.write_stdout(_) { folders.save_pages returned _ }
 
   // The search can take minutes, so a folder that won't do is refused before it too.
@@ -117,7 +126,25 @@ fn make_booklet(options: Options, count: PuzzleCount, first_seed: Int, folder: P
   used = read_used(options.used)
   picked = picks.merge(options.pick)
   entries = booklets.gather(count, picked, first_seed, used, seed => order_for(options, seed))
-  folders.save_pages(folder, pages.draw(entries.map(entry => entry.puzzle)))
+  prove every seed in picked {
+    any entry in entries { entry.order == order_for(options, seed) }
+  }
+
+  prove every seed in picked {
+    any entry in entries { order_for(options, seed).gives(entry.puzzle) }
+  }
+
+  chosen = entries.map(entry => entry.puzzle)
+  prove every at, entry in entries { identical(chosen[at], entry.puzzle) }
+  prove every seed in picked {
+    any puzzle in chosen { order_for(options, seed).gives(puzzle) }
+  }
+
+  prove every given in options.pick {
+    every seed in given.seeds { picked.has(seed) }
+  }
+
+  folders.save_pages(folder, pages.draw(chosen))
 
   var list = ""
   for at, entry in entries {

@@ -17,9 +17,23 @@ pub SeedList is FromText {
   }
 }
 
+spec fn is_picked(seed: Int, lists: [SeedList]) -> Bool {
+  any list in lists { list.seeds.has(seed) }
+}
+
 // Returns each seed once, with the lowest first, so that nothing depends on how they were listed.
 pub fn merge(lists: [SeedList]) -> List<Int> {
+  claim every seed: Int { result.has(seed) == is_picked(seed, lists) }
+  claim result.strictly_sorted((low, high) => low < high)
+
   var seeds = lists.flat_map(list => list.seeds).sorted()
   seeds.dedup()
   seeds
+}
+
+pub proof fn order_is_ignored(one: [SeedList], other: [SeedList]) {
+  require every seed: Int { is_picked(seed, one) == is_picked(seed, other) }
+  claim merge(one) == merge(other)
+
+  same_members_sorted(merge(one), merge(other), (low, high) => low < high)
 }

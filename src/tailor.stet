@@ -33,6 +33,10 @@ pub spec fn Order.is_filled_by(self, puzzle: Puzzle) -> Bool {
     and grid.has_holes(puzzle.cape, if @has_hole { 1 } else { 0 })
 }
 
+pub spec fn Order.gives(self, puzzle: Puzzle) -> Bool {
+  make(self) is some(made) and identical(made, puzzle)
+}
+
 // Returns none if no attempt gave a puzzle.
 pub fn make(order: Order, max_attempts: Int = 5_000) -> Puzzle? {
   claim if result is some(puzzle) { order.is_filled_by(puzzle) }
