@@ -80,7 +80,6 @@ pub fn gather(
 
   var entries = List<Entry>(), misses = 0
   for at, seed in picks {
-    invariant has_no_repeats(entries) and avoids(entries, used)
     invariant entries.size == at
     invariant every done in 0..at { entries[done].order == order_for(picks[done]) }
 

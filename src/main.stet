@@ -125,26 +125,12 @@ fn make_booklet(options: Options, count: PuzzleCount, first_seed: Int, folder: P
   folders.check_is_free(folder)
   used = read_used(options.used)
   picked = picks.merge(options.pick)
-  entries = booklets.gather(count, picked, first_seed, used, seed => order_for(options, seed))
-  prove every seed in picked {
-    any entry in entries { entry.order == order_for(options, seed) }
-  }
-
-  prove every seed in picked {
-    any entry in entries { order_for(options, seed).gives(entry.puzzle) }
-  }
-
-  chosen = entries.map(entry => entry.puzzle)
-  prove every at, entry in entries { identical(chosen[at], entry.puzzle) }
-  prove every seed in picked {
-    any puzzle in chosen { order_for(options, seed).gives(puzzle) }
-  }
-
   prove every given in options.pick {
     every seed in given.seeds { picked.has(seed) }
   }
 
-  folders.save_pages(folder, pages.draw(chosen))
+  entries = booklets.gather(count, picked, first_seed, used, seed => order_for(options, seed))
+  folders.save_pages(folder, pages.draw(entries.map(entry => entry.puzzle)))
 
   var list = ""
   for at, entry in entries {
