@@ -96,7 +96,15 @@ pub fn gather(
     invariant every at, pick in picks { entries[at].order == order_for(pick) }
 
     if entries.size == count { break }
-    entry = new_entry(order_for(seed), entries, used) catch _ {
+
+    // A pick is already in, and making its puzzle again could take seconds.
+    found: Entry? = if picks.has(seed) {
+      none
+    } else {
+      new_entry(order_for(seed), entries, used) catch _ { none }
+    }
+
+    entry = found else {
       misses += 1
       if misses == max_misses {
         fail Shortfall { found: entries.size, obstacle: :nothing_new }
