@@ -37,7 +37,19 @@ each line counts, so you can also type in a bare cape.
 
 If 200 seeds in a row add nothing, the command fails and says how many puzzles it found. That happens
 soonest with two pieces and a small square. The largest booklet, 60 three-piece puzzles of size 16,
-takes about two minutes. The hints and keys of its tallest capes have cells of about 2 mm.
+takes two to five minutes. The hints and keys of its tallest capes have cells of about 2 mm.
+
+### Picking favorites
+    out/cape --booklet 12 --folder spring --seed 1 --pick 40,17,203
+
+`--pick` puts the puzzles of those seeds in the booklet. Join the seeds by commas, with no spaces, in any
+order. Each gives the puzzle of its single sheet, so use the same `--size`, `--pieces`, `--hole` and
+`--stripes` as you did there. The picks count toward the booklet's puzzles, and any places left over are
+filled from `--seed` onward. They're all numbered together, and nothing marks a puzzle as picked.
+
+A pick is never left out. If one gives no puzzle, a used cape or another pick's cape, the command names
+its seed, exits with 1 and writes nothing. More picks than puzzles is a bad option, which exits with 2.
+A seed that's named twice counts once.
 
 ## How it works
 src/tailor.stet cuts a square roughly, heaps the pieces together, and shifts the seams until they fit.
@@ -50,7 +62,8 @@ For that, src/trios.stet lists the ways that three pieces could move, and src/pa
 sharing the cells out among them.
 
 For a booklet, src/booklets.stet chooses the puzzles, src/outlines.stet spots repeats, and
-src/pages.stet lays them out with the same figures and sentences as a single sheet.
+src/pages.stet lays them out with the same figures and sentences as a single sheet. src/picks.stet reads
+`--pick`.
 
 ## What you can rely on
 The proofs are about calls that return, so they don't rule out a panic. They end at the puzzle that's
@@ -70,6 +83,11 @@ handed over to be drawn.
 - Two capes count as one exactly when one can be turned, mirrored and slid onto the other.
 - No cape comes twice among the puzzles chosen for a booklet, or repeats one that was read from
   `--used`. Reading that file is only tested.
+- Exactly as many puzzles are chosen for a booklet as were asked for, and each picked seed's puzzle is
+  among them, just as it's made for a single sheet. Reading the text of `--pick` is only tested.
+- In whatever order the picks are listed, they're merged into the same list of seeds. That the pages
+  then come out the same is only tested.
+- The check that refuses a pick does so only if it gives no puzzle, or a cape that's used or taken.
 - The two cells chosen for a hint's letter are a cell of the piece in the cape, and the place in the
   square where the key puts that cell.
 
@@ -89,9 +107,12 @@ handed over to be drawn.
 - The drawing. test/read_back.py reads back the SVG of 58 puzzles, of every size and kind. It checks
   the cut lines, pieces, colors, letters, stripes and turns, and solves each cape by a method of its
   own to look for an easier way.
-- A booklet's seeds, order, list and pages. test/booklets.py puts three booklets together from single
-  sheets, and compares each puzzle, hint and key with its sheet. It checks margins and overlaps too,
-  with an estimate of the words' width. slow/largest_booklet.py does the same for the largest booklet.
+- A booklet's seeds, order, list and pages. test/booklets.py puts five booklets together from single
+  sheets, two with picks, and compares each puzzle, hint and key with its sheet. It checks margins and
+  overlaps too, with an estimate of the words' width. slow/largest_booklet.py does the same for the
+  largest booklet.
+- That a pick with a repeated cape is named, and nothing is written. No seed is known to give no puzzle,
+  so for such a pick the tests cover just the message.
 - That a booklet gives up after 200 seeds, leaves a folder that holds anything alone, and doesn't mix
   with another that's being saved.
 - That two straight cuts don't solve a three-piece puzzle. Each one is searched, but that search isn't
