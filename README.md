@@ -66,39 +66,37 @@ src/pages.stet lays them out with the same figures and sentences as a single she
 `--pick`.
 
 ## What you can rely on
-The proofs are about calls that return, so they don't rule out a panic. They end at the puzzle that's
-handed over to be drawn.
+The proofs hold for any puzzle or booklet that's made. They don't promise that one will be made, or rule
+out a crash, and they stop before the drawing. Throughout, cuts run along the grid, and pieces are turned
+and slid but never flipped.
 
 **Proved**
 - A piece in the cape is the same piece as in the square, turned and slid. It's never flipped,
   stretched or torn.
-- The search for shortcuts finds a way exactly when two pieces cut along the grid, which may be loose
-  scraps, can be turned and slid from the square's cells onto the cape's.
-- Stripes lie on every other row. A move that's allowed on striped cloth keeps rows as rows, and each
-  cell's shade.
-- A puzzle has the side, the number of pieces and the stripes that were ordered, and the order follows
-  the options that were given.
-- `accept` returns the pieces that it was given, and refuses them only for a flaw that they have. That
-  leaves out its refusal of two pieces for having a second answer, which is only tested.
+- The search for shortcuts finds one exactly when two pieces would do, even pieces in loose scraps.
+- Stripes lie on every other row. They still line up after a *stripe-safe* move, which is no turn or a
+  half turn, and a slide that lands each cell on its own shade.
+- A puzzle has the size, the number of pieces and the stripes that were ordered.
+- The check of a puzzle's rules never alters its pieces, and refuses them only for a flaw that they have.
+  For one flaw, a second answer in two pieces, that's only tested.
 - Two capes count as one exactly when one can be turned, mirrored and slid onto the other.
-- No cape comes twice among the puzzles chosen for a booklet, or repeats one that was read from
-  `--used`. Reading that file is only tested.
-- Exactly as many puzzles are chosen for a booklet as were asked for, and each picked seed's puzzle is
-  among them, just as it's made for a single sheet. Reading the text of `--pick` is only tested.
-- In whatever order the picks are listed, they're merged into the same list of seeds. That the pages
-  then come out the same is only tested.
-- The check that refuses a pick does so only if it gives no puzzle, or a cape that's used or taken.
-- The two cells chosen for a hint's letter are a cell of the piece in the cape, and the place in the
-  square where the key puts that cell.
+- No cape comes twice in a booklet, or repeats one that was read from `--used`. Reading the file is
+  only tested, and **if you give `--used` twice, only the last file is read.** Paste your lists into one.
+- A booklet has exactly as many puzzles as were asked for. Each pick's puzzle is among them, the same
+  as on its single sheet.
+- Picks in any order make the same list of seeds. That the pages then come out the same is only tested.
+- The check of a pick refuses it only if it gives no puzzle, a used cape or another pick's cape.
+- A hint's letter is given a cell of its piece in the cape, and the cell of the square where the key
+  puts that very cell.
 
 **Checked on every puzzle,** with a proof that no puzzle is made without these being true
 - The pieces cover both shapes exactly, with no gaps or overlaps.
 - A three-piece puzzle can't be done with two.
 - Up to size 10, no answer in three pieces is shorter than a three-piece key, even with pieces of one
-  cell or in loose scraps. On striped cloth, that's among answers whose moves are allowed there.
-- A two-piece puzzle has at most four answers. Any one answer makes four, as the finished square can
-  lie any way up, so it has just one. That last step is reasoning, and not part of the proof.
-- A striped puzzle uses only the moves that are allowed on striped cloth.
+  cell or in loose scraps. On striped cloth, this covers answers whose moves are stripe-safe.
+- A two-piece puzzle has just one answer. The proof says at most four, as it counts an answer once for
+  each way up that the finished square can lie. The step from four to one is reasoning, and not proved.
+- A striped puzzle's key uses only stripe-safe moves.
 - Each piece, and the cape, is one piece of cloth, and the cape isn't the square again.
 - The cape has one hole if that was ordered, and otherwise none.
 - The square can't be laid on the grid over more than seven eighths of the cape.
@@ -118,13 +116,13 @@ handed over to be drawn.
 - That two straight cuts don't solve a three-piece puzzle. Each one is searched, but that search isn't
   proved. test/read_back.py tries the cuts again, by another method.
 - That no shorter answer lines its stripes up some other way, as by starting them on the square's other
-  row. Turning the finished square would make that an allowed answer, but that step is reasoning.
+  row. Turning the finished square would make its moves stripe-safe, but that step is reasoning.
   test/read_back.py tries both rows.
 - That the search for shorter answers doesn't report one that isn't there.
 - That seeds give different capes. test/variety.py counts two-piece capes at sizes 5 to 10, and
   three-piece ones at size 5.
-- That the command reads its options, and draws the puzzle that they ordered.
-- That a puzzle is found at all. The proofs would hold if none ever were.
+- That the command reads its options, `--pick` among them, and draws the puzzle that they ordered.
+- That a puzzle is found at all.
 - That two-piece puzzles with just one answer aren't refused. That check is compared with trying every
   cut at sides 3 and 4, and with a second solver at sides 5 to 8.
 - That the pieces are big and jagged and have no holes, that the cape never touches itself at just a
