@@ -350,3 +350,62 @@ test "refuses picks with no booklet, too many picks, and a list that isn't seeds
 test "the help describes --pick" with scenarios {
   with_tool(() => { expect run_command("--help").stdout.contains("--pick SEEDS") })
 }
+
+const spring = """
+  1 --seed 1 --size 6 --pieces 2 --hole no --stripes no .######/.######/.#####./.#####./.####../#####../#####..
+  2 --seed 2 --size 6 --pieces 3 --hole yes --stripes no ####..../###...../###...../########/.#####.#/....####/....####/......##/......##
+  3 --seed 3 --size 6 --pieces 3 --hole no --stripes no ######../#####.../#####.../..######/..#.####/....####/....##../....##../.....#..
+
+  """
+const summer = """
+  1 --seed 5 --size 6 --pieces 2 --hole no --stripes no .....##/#######/#######/##...##/####.../######./######.
+  2 --seed 6 --size 6 --pieces 3 --hole yes --stripes yes .......#./.##..###./#########/#########/#.#######/####.....
+  3 --seed 4 --size 6 --pieces 3 --hole no --stripes no ..##./####./####./####./####./####./#####/#####/#..../###..
+
+  """
+const size_six = "--folder book --seed 1 --size 6"
+
+test "a second --used adds to the first, and each file is read on its own" with scenarios {
+  set_time_limit(120s)
+  autumn = """
+    1 --seed 8 --size 6 --pieces 2 --hole no --stripes no ####./####./#####/#####/#####/#####/.####/.####
+    2 --seed 9 --size 6 --pieces 2 --hole yes --stripes no ...###/..####/######/######/###.##/######/####../##....
+    3 --seed 7 --size 6 --pieces 3 --hole no --stripes no .##..##/###..##/###.###/#######/####.../####.../####.../##.....
+
+    """
+  with_tool(() => {
+    write_file("spring.txt", spring.trim_end())
+    write_file("summer.txt", "\u{feff}{summer}")
+    arguments = "--booklet 3 {size_six} --used spring.txt --used summer.txt"
+    expect_booklet(arguments, autumn, page_count: 4)
+  })
+}
+
+test "a pick is refused if its cape is in an earlier --used file" with scenarios {
+  favorite = "1 --seed 17 --size 6 --pieces 2 --hole yes --stripes no "
+    + "######.../###.###../.######../..######./...######/...######\n"
+  with_tool(() => {
+    write_file("spring.txt", favorite)
+    write_file("summer.txt", summer)
+    arguments = "--booklet 2 {size_six} --pick 17 --used spring.txt --used summer.txt"
+    expect_failure(arguments, 1, "picked seed 17 gives one of the used capes")
+  })
+}
+
+test "the first --used file that's unreadable or has a bad line is named" with scenarios {
+  (files, message) = each(
+    ("lost.txt summer.txt", "lost.txt"),
+    ("lost.txt torn.txt", "lost.txt"),
+    ("torn.txt lost.txt", "line 2 of torn.txt"),
+    ("torn.txt blotted.txt", "line 2 of torn.txt"),
+    ("summer.txt blotted.txt torn.txt", "line 3 of blotted.txt"),
+  )
+
+  options = files.words().map(file => "--used {file}").join(" ")
+  with_tool(() => {
+    write_file("summer.txt", summer)
+    write_file("torn.txt", "##/#.\n##/#\n")
+    write_file("blotted.txt", "\n\n##/#x\n")
+    expect_failure("--booklet 2 {size_six} {options}", 1, message)
+  })
+}
