@@ -409,3 +409,29 @@ test "the first --used file that's unreadable or has a bad line is named" with s
     expect_failure("--booklet 2 {size_six} {options}", 1, message)
   })
 }
+
+// A file with some of the first three small capes.
+data UsedFile { has_cape: [Bool; 3], has_byte_order_mark: Bool, has_final_newline: Bool }
+type UsedFiles = List<UsedFile> where it.size <= 4
+
+fn UsedFile.contents(self) -> Text {
+  lines = [0, 1, 2].filter(at => @has_cape[at]).map(at => first_six.lines()[at])
+  start = if @has_byte_order_mark { "\u{feff}" } else { "" }
+  end = if @has_final_newline { "\n" } else { "" }
+  "{start}{lines.join("\n")}{end}"
+}
+
+test "a booklet has the first cape that's in no --used file" (files: UsedFiles) with scenarios {
+  set_time_limit(120s)
+  first_new = [0, 1, 2].first_where(at => not files.any(file => file.has_cape[at])) else 3
+  (_, some(listing)) = first_six.lines()[first_new].cut(' ') else panic("a line has a number")
+  with_tool(() => {
+    var arguments = "--booklet 1 {small_capes}"
+    for at, file in files {
+      write_file("used-{at}.txt", file.contents())
+      arguments += " --used used-{at}.txt"
+    }
+
+    expect_booklet(arguments, "1 {listing}\n", page_count: 3)
+  })
+}
