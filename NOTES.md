@@ -18,11 +18,13 @@
    be of any size, and are turned and slid but never flipped. Any stripes have to line up. Its length
    is the number of cell edges in the cape that have different pieces on their two sides.
 8. Every size and kind of puzzle can be made.
-9. No cape comes twice in a booklet, or repeats a used one, however it's turned or mirrored.
+9. No cape comes twice in a booklet, or repeats one from any file given to `--used`, however it's
+   turned or mirrored.
 10. Each hint and key in a booklet is true of the puzzle with its number.
 11. A puzzle in a booklet is the one that its seed gives on a single sheet, and keeps these rules.
 12. A booklet that's made has exactly N puzzles, with every picked one among them.
 13. The order of the picks never changes the booklet.
+14. The order of the `--used` files never changes a booklet that's made.
 
 ## Other rules
 - A two-piece shortcut counts even if it spoils the stripes. One that flips a piece over doesn't.
@@ -51,8 +53,9 @@
   writes nothing.
 - Seeds run out after 9223372036854775807, and don't wrap around.
 - In a `--used` file, a line ends with LF or CR LF. Blank lines count toward a line's number, and the
-  first bad line is the one that's named. A byte-order mark at the start is skipped, and words before
-  the last needn't be UTF-8. A cape there needn't be one piece of cloth.
+  first bad line is the one that's named. Each file is read on its own, so any may start with a
+  byte-order mark or lack its final newline. Words before a line's last needn't be UTF-8, and a cape
+  there needn't be one piece of cloth.
 - If the list can't be printed, that's a failed write: the command exits with 1, and the pages stay.
 - If `--pick` is given more than once, all of its lists count.
 - Picks are tried from the lowest seed up, before any other seed, and the first that won't do is named.

@@ -21,6 +21,7 @@ cut. **Above size 10, a reader may find a shorter answer than a three-piece key.
 ## Booklets
     out/cape --booklet 12 --folder spring > spring.txt
     out/cape --booklet 12 --folder summer --used spring.txt > summer.txt
+    out/cape --booklet 12 --folder autumn --used spring.txt --used summer.txt > autumn.txt
 
 `--booklet` makes 1 to 60 puzzles with different capes, trying `--seed` and then each next seed. Capes
 that match when turned or mirrored count as one. The puzzles are numbered easiest first: fewer pieces,
@@ -32,8 +33,9 @@ The command then lists each puzzle's number, the options for its single sheet, a
 
     4 --seed 4 --size 5 --pieces 2 --hole no --stripes no #####../#####.#/#######/#######
 
-`--used` names a file of earlier lists, pasted together, whose capes are left out. Only the last word of
-each line counts, so you can also type in a bare cape.
+`--used` names a file of earlier lists, whose capes are left out. Repeat it for as many files as you
+have, in any order. Only the last word of each line counts, so you can also type in a bare cape. If a
+file can't be read or has a bad line, the command exits with 1, and names the first such file and the line.
 
 If 200 seeds in a row add nothing, the command fails and says how many puzzles it found. That happens
 soonest with two pieces and a small square. The largest booklet, 60 three-piece puzzles of size 16,
@@ -80,8 +82,8 @@ and slid but never flipped.
 - The check of a puzzle's rules never alters its pieces, and refuses them only for a flaw that they have.
   For one flaw, a second answer in two pieces, that's only tested.
 - Two capes count as one exactly when one can be turned, mirrored and slid onto the other.
-- No cape comes twice in a booklet, or repeats one that was read from `--used`. Reading the file is
-  only tested, and **if you give `--used` twice, only the last file is read.** Paste your lists into one.
+- No cape comes twice in a booklet. Every `--used` file is read, and no cape that was found in one comes
+  back. Finding the capes in a file is only tested.
 - A booklet has exactly as many puzzles as were asked for. Each pick's puzzle is among them, the same
   as on its single sheet.
 - Picks in any order make the same list of seeds. That the pages then come out the same is only tested.
@@ -109,6 +111,7 @@ and slid but never flipped.
   sheets, two with picks, and compares each puzzle, hint and key with its sheet. It checks margins and
   overlaps too, with an estimate of the words' width. slow/largest_booklet.py does the same for the
   largest booklet.
+- That the order of the `--used` files makes no difference, and that the first bad one is named.
 - That a pick with a repeated cape is named, and nothing is written. No seed is known to give no puzzle,
   so for such a pick the tests cover just the message.
 - That a booklet gives up after 200 seeds, leaves a folder that holds anything alone, and doesn't mix
@@ -121,7 +124,7 @@ and slid but never flipped.
 - That the search for shorter answers doesn't report one that isn't there.
 - That seeds give different capes. test/variety.py counts two-piece capes at sizes 5 to 10, and
   three-piece ones at size 5.
-- That the command reads its options, `--pick` among them, and draws the puzzle that they ordered.
+- That the command reads its options, each `--pick` and `--used` among them, and draws the puzzle that they ordered.
 - That a puzzle is found at all.
 - That two-piece puzzles with just one answer aren't refused. That check is compared with trying every
   cut at sides 3 and 4, and with a second solver at sides 5 to 8.

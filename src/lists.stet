@@ -9,10 +9,6 @@ pub table Mistake  | message: LogLine {
 
 pub data BadLine { number: Int, mistake: Mistake }
 
-pub BadLine is Shown {
-  fn text(self) -> LogLine { "line {@number} of the used capes: {@mistake.message}" }
-}
-
 // Gives the rows from the top, as in "##/#.".
 pub fn spell(cape: Shape) -> Text {
   box = grid.bounds(cape)

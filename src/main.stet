@@ -46,14 +46,14 @@ data Options {
   out: cli.File?,         // save the SVG here, and don't print it
   booklet: PuzzleCount?,  // make a booklet of N different puzzles, with hints and keys
   folder: cli.File?,      // save the booklet's pages in this empty or new folder
-  used: cli.File?,        // keep the capes in these earlier lists out of the booklet
+  used: List<cli.File>,   // keep the capes in these earlier lists out of the booklet
   pick: List<SeedList>,   // put the puzzles of these seeds in the booklet, as in 40,17,203
 }
   where booklet is none or folder is not none, "--booklet needs --folder",
     booklet is none or out is none, "--booklet can't go with --out",
     booklet is none or sheet is none, "--booklet can't go with --sheet",
     booklet is not none or folder is none, "--folder needs --booklet",
-    booklet is not none or used is none, "--used needs --booklet",
+    booklet is not none or used.is_empty(), "--used needs --booklet",
     booklet is not none or pick.is_empty(), "--pick needs --booklet",
     booklet is not some(count) or picks.merge(pick).size <= count,
     "--pick has more seeds than --booklet has puzzles"
@@ -63,6 +63,7 @@ Options is cli.Cli {
   stripes as "--stripes",
   sheet as "--sheet",
   out as "-o --out",
+  used as "--used",
   pick as "--pick SEEDS"
 }
 
@@ -96,16 +97,26 @@ fn recipe(order: Order) -> Text {
     + " --hole {yes_or_no(order.has_hole)} --stripes {yes_or_no(order.is_striped)}"
 }
 
-fn read_used(file: cli.File?) -> List<Shape> {
-  if file is some(named) { lists.read_capes(io.read(named.path())) } else { [] }
+data BadList { name: Text, line: lists.BadLine }
+
+BadList is Shown {
+  fn text(self) -> LogLine { "line {@line.number} of {@name}: {@line.mistake.message}" }
+}
+
+fn read_used(file: cli.File) -> List<Shape> {
+  contents = io.read(file.path())
+  lists.read_capes(contents) catch line { fail BadList { name: file.text(), line } }
 }
 
 // Saves the pages, and then prints the list.
 fn make_booklet(options: Options, count: PuzzleCount, first_seed: Int, folder: Path) {
+  // Every file of used capes has been read, and none of its capes comes back.
   claim before pages.draw(puzzles) {
-    any read_used(_) returned used {
-      every puzzle in puzzles {
-        every cape in used { not are_alike(puzzle.cape, cape) }
+    every file in options.used {
+      any read_used(named) returned capes {
+        identical(named, file) and every puzzle in puzzles {
+          every cape in capes { not are_alike(puzzle.cape, cape) }
+        }
       }
     }
   }
@@ -123,7 +134,19 @@ fn make_booklet(options: Options, count: PuzzleCount, first_seed: Int, folder: P
 
   // The search can take minutes, so a folder that won't do is refused before it too.
   folders.check_is_free(folder)
-  used = read_used(options.used)
+  var used = List<Shape>()
+  for at, file in options.used {
+    invariant every done in options.used[..at] {
+      any read_used(named) returned capes {
+        identical(named, done) and every cape in capes {
+          any kept in used { identical(kept, cape) }
+        }
+      }
+    }
+
+    used += read_used(file)
+  }
+
   picked = picks.merge(options.pick)
   prove every given in options.pick {
     every seed in given.seeds { picked.has(seed) }

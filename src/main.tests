@@ -75,7 +75,7 @@ const no_options = Options {
   out: none,
   booklet: none,
   folder: none,
-  used: none,
+  used: [],
   pick: [],
 }
 

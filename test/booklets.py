@@ -180,9 +180,9 @@ def check_booklet(count, seed, options, used=(), picks=()):
         command += f" --pick {','.join(map(str, picks))}"
     print(command, flush=True)
     with tempfile.TemporaryDirectory(dir=".") as desk:
-        with open(f"{desk}/used.txt", "w") as file:
-            file.writelines(f"{spell(cape)}\n" for cape in used)
-        printed = run(f"{command} --folder {desk}/book --used {desk}/used.txt")
+        for name, capes in ("even", used[::2]), ("odd", used[1::2]):
+            Path(desk, name).write_text("".join(f"{spell(cape)}\n" for cape in capes))
+        printed = run(f"{command} --folder {desk}/book --used {desk}/even --used {desk}/odd")
         names = sorted(os.listdir(f"{desk}/book"))
         assert names == [f"page-{at + 1:02}.svg" for at in range(len(names))]
         pages = [xml.parse(f"{desk}/book/{name}").getroot() for name in names]
