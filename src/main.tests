@@ -435,3 +435,39 @@ test "a booklet has the first cape that's in no --used file" (files: UsedFiles) 
     expect_booklet(arguments, "1 {listing}\n", page_count: 3)
   })
 }
+
+test "the lines of a --used file may end in CR alone, and have notes" with scenarios {
+  set_time_limit(120s)
+  used = spring
+    .replace("\n", "\r")
+    .replace("2 --seed 2 --size 6 --pieces 3 --hole yes --stripes no", "issue #3 of 5/2026")
+  with_tool(() => {
+    write_file("used.txt", used)
+    expect_booklet("--booklet 3 {size_six} --used used.txt", summer, page_count: 4)
+  })
+}
+
+test "a --used list that's pasted onto another's last line is refused" with scenarios {
+  with_tool(() => {
+    write_file("other.txt", "##/#.\n")
+    write_file("joined.txt", "{spring.trim_end()}{summer}")
+    expect_failure(
+      "--booklet 3 {size_six} --used other.txt --used joined.txt",
+      1,
+      "line 3 of joined.txt: each line takes one cape, at its end",
+    )
+  })
+}
+
+test "two capes on one line of a --used file are refused" with scenarios {
+  capes = ".######/.######/.#####./.#####./.####../#####../#####.. "
+    + "####..../###...../###...../########/.#####.#/....####/....####/......##/......##"
+  with_tool(() => {
+    write_file("used.txt", "\r\n\r\n\r\n\r\r\r{capes}\n")
+    expect_failure(
+      "--booklet 3 {size_six} --used used.txt",
+      1,
+      "line 7 of used.txt: each line takes one cape, at its end",
+    )
+  })
+}
