@@ -1,3 +1,4 @@
+import arrays
 import ./moves { Move }
 import ./pictures { shape_of }
 
@@ -38,4 +39,70 @@ test "the first bad line is named, and blank lines count toward its number" {
 
   expect read_capes("##/#.\n\n{word}\nworse\n") fails BadLine(bad)
     and bad == BadLine { number: 3, mistake }
+}
+
+table Ending | marks: Str {
+  lf         | "\n"
+  cr_lf      | "\r\n"
+  cr         | "\r"
+}
+
+// Words that may come before a line's cape.
+table Note  | word: Str  | is_cape_like: Bool {
+  option    | "--seed"   | false
+  issue     | "#3"       | false
+  date      | "5/2026"   | false
+  cape      | "#./##"    | true
+  pasted_on | "#./##1"   | true
+  reversed  | "5/2026#3" | true
+}
+
+// Each line's cape is as wide as the line's number. A line with no notes is blank.
+test "a file gives each line's cape, or its first line with another" (
+  lines: List<(List<Note>, Ending)>,
+) {
+  var file = "", capes = List<Shape>(), first_bad: Int? = none
+  for at, (notes, ending) in lines {
+    if notes.is_empty() {
+      // Without a space, this line's LF and the last line's CR would be one ending.
+      if ending == :lf and file.ends_with("\r") { file += " " }
+    } else {
+      row = "#".repeat(at + 1)
+      file += "{notes.map(note => note.word).join(" ")} {row}/{row}"
+      capes.push(shape_of("{row} {row}"))
+      if first_bad is none and notes.any(note => note.is_cape_like) { first_bad = at + 1 }
+    }
+
+    file += ending.marks
+  }
+
+  if first_bad is some(number) {
+    expect read_capes(file) fails BadLine(bad) and bad.number == number
+  } else {
+    expect read_capes(file) == capes
+  }
+}
+
+table Joint | marks: Str {
+  nothing   | ""
+  space     | " "
+  tab       | "\t"
+  form_feed | "\u{c}"
+  lf        | "\n"
+  cr        | "\r"
+  number    | "1 "
+}
+
+test "however capes are run together, the file is refused or none is missed" (
+  entries: List<([Bool; 3], Joint)>,
+) {
+  var file = "", capes = List<Shape>()
+  for (cells, joint) in entries {
+    [a, b, c] = arrays.map(cells, is_cloth => if is_cloth { "#" } else { "." })
+    file += "#{a}/{b}{c}{joint.marks}"
+    capes.push(shape_of("#{a} {b}{c}"))
+  }
+
+  found = read_capes(file) catch _ { return }
+  expect found == capes
 }
