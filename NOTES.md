@@ -52,10 +52,10 @@
   or an empty folder in it counts as something. Of two runs that race for one folder, one fails and
   writes nothing.
 - Seeds run out after 9223372036854775807, and don't wrap around.
-- In a `--used` file, a line ends with LF or CR LF. Blank lines count toward a line's number, and the
-  first bad line is the one that's named. Each file is read on its own, so any may start with a
-  byte-order mark or lack its final newline. Words before a line's last needn't be UTF-8, and a cape
-  there needn't be one piece of cloth.
+- In a `--used` file, a line ends at LF, CR LF or CR alone, and CR LF is one ending. Blank lines count
+  toward a line's number, and the first bad line is the one that's named. Each file is read on its own,
+  so any may start with a byte-order mark or lack its final newline. Words before a line's last needn't
+  be UTF-8, and a used cape needn't be one piece of cloth.
 - If the list can't be printed, that's a failed write: the command exits with 1, and the pages stay.
 - If `--pick` is given more than once, all of its lists count.
 - Picks are tried from the lowest seed up, before any other seed, and the first that won't do is named.

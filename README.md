@@ -34,8 +34,15 @@ The command then lists each puzzle's number, the options for its single sheet, a
     4 --seed 4 --size 5 --pieces 2 --hole no --stripes no #####../#####.#/#######/#######
 
 `--used` names a file of earlier lists, whose capes are left out. Repeat it for as many files as you
-have, in any order. Only the last word of each line counts, so you can also type in a bare cape. If a
-file can't be read or has a bad line, the command exits with 1, and names the first such file and the line.
+have, in any order. Each line takes one cape, at its end, so you can also type in a bare cape, or put
+notes such as `issue #3 of 5/2026` before it. A line is bad if an earlier word has both `#` and `/`, as
+when one list is pasted onto another's last line. If a file can't be read or has a bad line, the command
+exits with 1, and names the first such file and the line.
+
+A file that's been cut short or emptied is read as it stands, so the capes that it lost can come back.
+**`--used all.txt > all.txt` empties the file** before it's read. To add to it, write `>>`:
+
+    out/cape --booklet 12 --folder winter --used all.txt >> all.txt
 
 If 200 seeds in a row add nothing, the command fails and says how many puzzles it found. That happens
 soonest with two pieces and a small square. The largest booklet, 60 three-piece puzzles of size 16,

@@ -5,6 +5,7 @@ pub table Mistake  | message: LogLine {
   other_characters | "a cape can only have the characters #, . and /"
   unequal_rows     | "the cape's rows aren't all the same length"
   no_cloth         | "the cape has no cloth"
+  misplaced_cape   | "each line takes one cape, at its end"
 }
 
 pub data BadLine { number: Int, mistake: Mistake }
@@ -19,10 +20,15 @@ pub fn spell(cape: Shape) -> Text {
 // Reads the last word of each line. This takes bytes, as the other words may be in any encoding.
 pub fn read_capes(file: [u8]) -> List<Shape> {
   byte_order_mark = "\u{feff}"
-  lines = (file.strip_prefix(byte_order_mark) else file).split('\n').list()
+  text = (file.strip_prefix(byte_order_mark) else file).replace("\r\n", "\n").replace("\r", "\n")
   var capes = List<Shape>()
-  for at, line in lines {
-    word = line.words().last() else continue
+  for at, line in text.split('\n').list() {
+    var words = line.words().list()
+    word = words.pop() else continue
+    if words.any(note => note.has('#') and note.has('/')) {
+      fail BadLine { number: at + 1, mistake: :misplaced_cape }
+    }
+
     capes.push(read_cape(word) catch mistake { fail BadLine { number: at + 1, mistake } })
   }
 

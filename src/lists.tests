@@ -35,6 +35,8 @@ test "the first bad line is named, and blank lines count toward its number" {
     ("/##", Mistake.unequal_rows),
     ("../..", Mistake.no_cloth),
     ("/", Mistake.no_cloth),
+    ("##/#. #./##", Mistake.misplaced_cape),
+    ("##/#. May", Mistake.misplaced_cape),
   )
 
   expect read_capes("##/#.\n\n{word}\nworse\n") fails BadLine(bad)
@@ -77,7 +79,8 @@ test "a file gives each line's cape, or its first line with another" (
   }
 
   if first_bad is some(number) {
-    expect read_capes(file) fails BadLine(bad) and bad.number == number
+    expect read_capes(file) fails BadLine(bad)
+      and bad == BadLine { number, mistake: :misplaced_cape }
   } else {
     expect read_capes(file) == capes
   }
