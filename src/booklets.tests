@@ -38,6 +38,31 @@ test "199 seeds in a row may add nothing, time after time, but not 200" {
   }
 }
 
+fn small_capes(of_seeds: [Int]) -> List<Shape> {
+  of_seeds.map(seed => (tailor.make(small(seed)) else panic("each seed has a puzzle")).cape)
+}
+
+test "the first seed to give each used cape starts the count of 200 afresh" {
+  set_time_limit(120s)
+  used = small_capes([1, 2])
+  expect seeds(gather(1, [], 0, used, seed => small(1 + seed / 200))) == [3]
+  expect gather(1, [], 0, used, seed => small(1 + seed / 201)) fails Shortfall {
+    found: 0,
+    obstacle: :nothing_new,
+  }
+}
+
+test "a used cape starts the count just once, however it lies and however often it's listed" {
+  set_time_limit(120s)
+
+  // Seed 6 has seed 1's cape. The count starts after seed 2's, and runs out just before seed 3's.
+  orders = ([1, 2] + List.filled_by(200, at => [1, 6, 2][at % 3]) + [3]).map(small)
+  expect gather(1, [], 0, small_capes([6, 2, 1, 2]), at => orders[at]) fails Shortfall {
+    found: 0,
+    obstacle: :nothing_new,
+  }
+}
+
 test "the last seed is tried, and none after it" {
   last = Int.max_value()
   expect seeds(gather(1, [], last, [], small)) == [last]

@@ -471,3 +471,67 @@ test "two capes on one line of a --used file are refused" with scenarios {
     )
   })
 }
+
+test "a booklet gets past more than 200 seeds whose capes were used" with scenarios {
+  set_time_limit(120s)
+  used = """
+    1 --seed 9 --size 5 --pieces 2 --hole no --stripes no .......#/......##/########/########/###...../##....../#.......
+    2 --seed 73 --size 5 --pieces 2 --hole no --stripes no ####../.###../..##../..##../..##../..##../..###./..###./..####
+    3 --seed 22 --size 5 --pieces 2 --hole no --stripes no #......./########/########/#####.##/.......#
+    4 --seed 39 --size 5 --pieces 2 --hole no --stripes no ####.../.###.../.###.../..##.../..##.#./..#####/..#####
+    5 --seed 60 --size 5 --pieces 2 --hole no --stripes no #......../#..######/#########/#######.#
+    6 --seed 72 --size 5 --pieces 2 --hole no --stripes no #......../#.#######/#########/######..#
+    7 --seed 1 --size 5 --pieces 2 --hole no --stripes no .#####/.####./.###../.###../.###../.###../####..
+    8 --seed 2 --size 5 --pieces 2 --hole no --stripes no #....../###..../##...../#######/#######/....###/.....##
+    9 --seed 3 --size 5 --pieces 2 --hole no --stripes no .###/####/####/####/####/#.../###./##..
+    10 --seed 4 --size 5 --pieces 2 --hole no --stripes no #####../#####.#/#######/#######
+    11 --seed 14 --size 5 --pieces 2 --hole no --stripes no ######/######/######/##.###/##....
+    12 --seed 44 --size 5 --pieces 2 --hole no --stripes no #####.../#####.../.####.#./..###.##/...#####
+    13 --seed 99 --size 5 --pieces 2 --hole no --stripes no ...#####/.#.####./##.###../#####.../#####...
+    14 --seed 118 --size 5 --pieces 2 --hole no --stripes no ##../#.../####/####/####/####/...#/...#/####
+    15 --seed 144 --size 5 --pieces 2 --hole no --stripes no ###./#.../####/####/####/####/...#/...#/.###
+    16 --seed 151 --size 5 --pieces 2 --hole no --stripes no ..####/..####/..###./..###./..##../..##../#.##../####..
+    17 --seed 5 --size 5 --pieces 2 --hole no --stripes no .#....../##.#####/########/########/......#.
+    18 --seed 8 --size 5 --pieces 2 --hole no --stripes no ...####/...####/.#.###./.#.##../#####../#####..
+    19 --seed 10 --size 5 --pieces 2 --hole no --stripes no ..#####/..#####/.####.#/#####../#####..
+    20 --seed 7 --size 5 --pieces 2 --hole no --stripes no .#####/.#####/.###.#/.###../####../####..
+    21 --seed 83 --size 5 --pieces 2 --hole no --stripes no ..###./..####/..###./..###./.####./..###./#####.
+    22 --seed 139 --size 5 --pieces 2 --hole no --stripes no #####../.####../.####../..###../..###.#/..#####
+
+    """
+  list = """
+    1 --seed 268 --size 5 --pieces 2 --hole no --stripes no .#####/.#####/.####./...##./##.##./#####.
+    2 --seed 222 --size 5 --pieces 2 --hole no --stripes no .###/..##/.###/####/####/##../###./####
+
+    """
+  with_tool(() => {
+    write_file("used.txt", used)
+    expect_booklet("--booklet 2 {small_capes} --stripes no --used used.txt", list, page_count: 3)
+  })
+}
+
+test "a booklet still gives up once all the capes are used" with scenarios {
+  set_time_limit(120s)
+  options = "--seed 1 --size 5 --pieces 2 --hole yes --stripes yes --used used.txt"
+  used = """
+    1 --seed 2 --size 5 --pieces 2 --hole yes --stripes yes ..#####/.##.###/###.##./#####../#####..
+    2 --seed 4 --size 5 --pieces 2 --hole yes --stripes yes #....../##...../#######/##..###/#######/....###
+    3 --seed 168 --size 5 --pieces 2 --hole yes --stripes yes ......#/#######/####..#/#######/####.../#......
+    4 --seed 32 --size 5 --pieces 2 --hole yes --stripes yes ###./####/####/#..#/####/####/####
+    5 --seed 197 --size 5 --pieces 2 --hole yes --stripes yes ####/##.#/##.#/##.#/####/####/####
+    6 --seed 6 --size 5 --pieces 2 --hole yes --stripes yes ###../##.../#####/#.###/#####/.####/...##
+    7 --seed 60 --size 5 --pieces 2 --hole yes --stripes yes ..#####/#.####./###.##./#####../#####..
+    8 --seed 1 --size 5 --pieces 2 --hole yes --stripes yes ###.../######/###.##/######/....##/...###
+    9 --seed 13 --size 5 --pieces 2 --hole yes --stripes yes .###../####../####../.###../.#.##./.###../.#####
+    10 --seed 117 --size 5 --pieces 2 --hole yes --stripes yes .#...../#######/#.#####/#######/...##.#/......#
+
+    """
+  with_tool(() => {
+    write_file("used.txt", used)
+    expect_failure(
+      "--booklet 1 --folder book {options}",
+      1,
+      "found 0 of the puzzles, and then 200 seeds in a row gave no new cape",
+    )
+  })
+}
