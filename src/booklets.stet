@@ -58,6 +58,15 @@ pub spec fn avoids(entries: [Entry], used: [Shape]) -> Bool {
   }
 }
 
+// The seed is a pick, gives no puzzle, or repeats the cape of a pick or an earlier seed.
+spec fn is_dry(seed: Int, picks: [Int], first_seed: Int, order_for: fn(Int) -> Order) -> Bool {
+  picks.has(seed) or tailor.make(order_for(seed)) is not some(made) or any other: Int {
+    (picks.has(other) or first_seed <= other < seed)
+      and tailor.make(order_for(other)) is some(earlier)
+      and are_alike(made.cape, earlier.cape)
+  }
+}
+
 // Takes the picks, fills any places left by trying each seed from the first on, and returns the
 // puzzles with the easiest first.
 pub fn gather(
@@ -75,6 +84,14 @@ pub fn gather(
   claim if succeeds {
     every seed in picks {
       any entry in result { entry.order == order_for(seed) }
+    }
+  }
+
+  // However many capes were used, it only gives up after 200 dry seeds in a row.
+  claim if fails Shortfall { obstacle: :nothing_new, .. } {
+    any last: Int {
+      first_seed <= last - 199
+        and every seed in last - 199..=last { is_dry(seed, picks, first_seed, order_for) }
     }
   }
 
