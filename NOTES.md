@@ -60,4 +60,5 @@
 - If `--pick` is given more than once, all of its lists count.
 - Picks are tried from the lowest seed up, before any other seed, and the first that won't do is named.
 - While the places left over are filled, a seed that's picked, or has a pick's cape, counts toward the
-  200 that add nothing. If the booklet can't be filled, the picks count among the puzzles found.
+  200 that add nothing. So does each seed after the first that gives a used cape, however that cape lies
+  and however often it's listed. If the booklet can't be filled, the picks count among the puzzles found.

@@ -45,8 +45,12 @@ A file that's been cut short or emptied is read as it stands, so the capes that 
     out/cape --booklet 12 --folder winter --used all.txt >> all.txt
 
 If 200 seeds in a row add nothing, the command fails and says how many puzzles it found. That happens
-soonest with two pieces and a small square. The largest booklet, 60 three-piece puzzles of size 16,
-takes two to five minutes. The hints and keys of its tallest capes have cells of about 2 mm.
+soonest with two pieces and a small square. The first seed to give each used cape starts that count
+afresh, so a long history doesn't stop a booklet. But those puzzles take time to make, and a fresh
+`--seed` saves going through them again.
+
+The largest booklet, 60 three-piece puzzles of size 16, takes two to five minutes. The hints and keys of
+its tallest capes have cells of about 2 mm.
 
 ### Picking favorites
     out/cape --booklet 12 --folder spring --seed 1 --pick 40,17,203
@@ -93,6 +97,8 @@ and slid but never flipped.
   back. Finding the capes in a file is only tested.
 - A booklet has exactly as many puzzles as were asked for. Each pick's puzzle is among them, the same
   as on its single sheet.
+- A booklet only gives up for want of new capes after 200 seeds in a row that are each a pick, give no
+  puzzle, or repeat the cape of a pick or an earlier seed of that run. That's so however many were used.
 - Picks in any order make the same list of seeds. That the pages then come out the same is only tested.
 - The check of a pick refuses it only if it gives no puzzle, a used cape or another pick's cape.
 - A hint's letter is given a cell of its piece in the cape, and the cell of the square where the key
@@ -118,11 +124,12 @@ and slid but never flipped.
   sheets, two with picks, and compares each puzzle, hint and key with its sheet. It checks margins and
   overlaps too, with an estimate of the words' width. slow/largest_booklet.py does the same for the
   largest booklet.
+- That a long history is got through. slow/long_history.sh makes five full booklets from one seed.
 - That the order of the `--used` files makes no difference, and that the first bad one is named.
 - That a pick with a repeated cape is named, and nothing is written. No seed is known to give no puzzle,
   so for such a pick the tests cover just the message.
-- That a booklet gives up after 200 seeds, leaves a folder that holds anything alone, and doesn't mix
-  with another that's being saved.
+- That a booklet does give up when the capes run out, leaves a folder that holds anything alone,
+  and doesn't mix with another that's being saved.
 - That two straight cuts don't solve a three-piece puzzle. Each one is searched, but that search isn't
   proved. test/read_back.py tries the cuts again, by another method.
 - That no shorter answer lines its stripes up some other way, as by starting them on the square's other

@@ -8,7 +8,8 @@ import ./taste
 
 pub type PuzzleCount = Int where 1 <= it <= 60
 
-// How many seeds in a row may add nothing before the search gives up.
+// How many seeds in a row may give no puzzle, or a cape that has already come up, before the search
+// gives up.
 const max_misses = 200
 
 pub type Entry { pub readonly order: Order, pub readonly puzzle: Puzzle }
@@ -31,14 +32,14 @@ pub Shortfall is Shown {
 }
 
 // Why a picked seed can't be in the booklet.
-pub type Objection = no_puzzle | used_cape | same_cape_as(Int)
+pub type Objection = no_puzzle | used_cape(Shape) | same_cape_as(Int)
 pub data BadPick { seed: Int, objection: Objection }
 
 pub BadPick is Shown {
   fn text(self) -> LogLine {
     match @objection {
       :no_puzzle => "picked seed {@seed} gave no puzzle of this kind"
-      :used_cape => "picked seed {@seed} gives one of the used capes"
+      :used_cape(_) => "picked seed {@seed} gives one of the used capes"
       :same_cape_as(other) => "picked seeds {other} and {@seed} give the same cape"
     }
   }
@@ -107,10 +108,25 @@ pub fn gather(
     entries.push(entry)
   }
 
+  var used_and_seen = List<Shape>()
   for seed in first_seed..=Int.max_value() {
     invariant has_no_repeats(entries) and avoids(entries, used)
     invariant picks.size <= entries.size <= count
     invariant every at, pick in picks { entries[at].order == order_for(pick) }
+    invariant every entry in entries {
+      any other: Int {
+        (picks.has(other) or first_seed <= other < seed) and entry.order == order_for(other)
+      }
+    }
+
+    invariant every cape in used_and_seen {
+      any other in first_seed..seed {
+        tailor.make(order_for(other)) is some(made) and identical(made.cape, cape)
+      }
+    }
+
+    invariant 0 <= misses < max_misses and first_seed <= seed - misses
+    invariant every missed in seed - misses..seed { is_dry(missed, picks, first_seed, order_for) }
 
     if entries.size == count { break }
 
@@ -118,10 +134,20 @@ pub fn gather(
     found: Entry? = if picks.has(seed) {
       none
     } else {
-      new_entry(order_for(seed), entries, used) catch _ { none }
+      new_entry(order_for(seed), entries, used) catch objection {
+        // Meeting a used cape for the first time shows that the capes haven't run out.
+        if objection is :used_cape(cape) and not outlines.is_among(cape, used_and_seen) {
+          used_and_seen.push(cape)
+          misses = 0
+          continue
+        }
+
+        none
+      }
     }
 
     entry = found else {
+      prove is_dry(seed, picks, first_seed, order_for)
       misses += 1
       if misses == max_misses {
         fail Shortfall { found: entries.size, obstacle: :nothing_new }
@@ -156,7 +182,8 @@ fn new_entry(order: Order, taken: [Entry], used: [Shape]) -> Entry {
   claim succeeds
     or fails Objection(objection) and match objection {
       :no_puzzle => tailor.make(order) is none
-      :used_cape => tailor.make(order) is some(made)
+      :used_cape(refused) => tailor.make(order) is some(made)
+        and identical(made.cape, refused)
         and any cape in used { are_alike(made.cape, cape) }
       :same_cape_as(seed) => tailor.make(order) is some(made) and any other in taken {
         other.order.seed == seed and are_alike(made.cape, other.puzzle.cape)
@@ -170,7 +197,7 @@ fn new_entry(order: Order, taken: [Entry], used: [Shape]) -> Entry {
     }
   }
 
-  if outlines.is_among(puzzle.cape, used) { fail Objection.used_cape }
+  if outlines.is_among(puzzle.cape, used) { fail Objection.used_cape(puzzle.cape) }
 
   prove every other in taken { not are_alike(other.puzzle.cape, puzzle.cape) } by {
     outlines.likeness_is_mutual(other.puzzle.cape, puzzle.cape)

@@ -94,7 +94,7 @@ test "a pick whose cape was used is refused, even mirrored" {
   second_mirrored = shape_of("......# ....### .....## ####### ####### ###.... ##.....")
   expect gather(3, [1, 2], 1, [second_mirrored], small) fails BadPick {
     seed: 2,
-    objection: :used_cape,
+    objection: :used_cape(..),
   }
 }
 
