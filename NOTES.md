@@ -31,8 +31,8 @@
 - A two-piece puzzle has just one answer.
 - Two straight cuts never solve a three-piece puzzle, unless they spoil its stripes. Each such cut
   runs along one grid line, and divides one piece of cloth in two.
-- A three-piece puzzle may have other answers as long as its key or longer, and above size 10, shorter
-  ones too. Up to size 10, a puzzle isn't printed unless the search has settled rule 7.
+- A three-piece puzzle may have other answers as long as its key or longer, and above size 10 it usually
+  has a shorter one. Up to size 10, a puzzle isn't printed unless the search has settled rule 7.
 - A shortcut or a shorter answer counts even if its pieces would be loose scraps, so some fair puzzles
   are rejected too.
 - Piece A is never turned, and in a two-piece puzzle both pieces only slide.

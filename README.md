@@ -16,7 +16,9 @@ and `--stripes` if you don't. The foot of each sheet has the options that make i
 puzzle usually takes under a second, and three pieces at size 10 or more can take about three.
 
 Up to size 10, no answer takes less cutting than a three-piece key, counting the cell edges that are
-cut. **Above size 10, a reader may find a shorter answer than a three-piece key.**
+cut. **Above size 10, it's usual for a three-piece puzzle to have a shorter answer than its key.** With
+`--pieces 3 --hole no --stripes no`, 14 of the 20 puzzles from seeds 1 to 10 at sizes 11 and 12 have one.
+At `--seed 7 --size 12` the key cuts 33 edges, where 14 will do.
 
 ## Booklets
     out/cape --booklet 12 --folder spring > spring.txt
