@@ -1,11 +1,7 @@
 # Notes
 
 ## Open questions
-- **What if two picks give one cape, or a pick's cape is in `--used`?** The ticket doesn't say, and no
-  booklet could keep both rule 9 and rule 12. So the command exits with 1, names the seeds, and writes
-  nothing. To reprint a favorite, take its line out of the `--used` file.
-- **Is it a mistake to name one seed twice in `--pick`?** We say no. It's one pick, and takes one place,
-  so `--booklet 1 --pick 40,40` makes a booklet.
+None.
 
 ## Rules that must always hold
 1. The same pieces cover the square and the cape exactly, with no gaps or overlaps.
@@ -25,12 +21,15 @@
 12. A booklet that's made has exactly N puzzles, with every picked one among them.
 13. The order of the picks never changes the booklet.
 14. The order of the `--used` files never changes a booklet that's made.
+15. Every seed keeps its puzzle, since editors keep their seeds.
 
 ## Other rules
 - A two-piece shortcut counts even if it spoils the stripes. One that flips a piece over doesn't.
 - A two-piece puzzle has just one answer.
 - Two straight cuts never solve a three-piece puzzle, unless they spoil its stripes. Each such cut
-  runs along one grid line, and divides one piece of cloth in two.
+  runs along one grid line, and divides one piece of cloth in two. So two strokes that meet in an L may
+  solve it.
+- A key may just snip a thin neck.
 - A three-piece puzzle may have other answers as long as its key or longer, and above size 10 it usually
   has a shorter one. Up to size 10, a puzzle isn't printed unless the search has settled rule 7.
 - A shortcut or a shorter answer counts even if its pieces would be loose scraps, so some fair puzzles
@@ -57,7 +56,10 @@
   so any may start with a byte-order mark or lack its final newline. Words before a line's last needn't
   be UTF-8, and a used cape needn't be one piece of cloth.
 - If the list can't be printed, that's a failed write: the command exits with 1, and the pages stay.
-- If `--pick` is given more than once, all of its lists count.
+- If `--pick` is given more than once, all of its lists count. A seed that's named twice is one pick and
+  takes one place, so `--booklet 1 --pick 40,40` makes a booklet.
+- If two picks give one cape, or a pick's cape is in a `--used` file, the command exits with 1, names the
+  seeds, and writes nothing. To reprint a favorite, take its line out of the `--used` files.
 - Picks are tried from the lowest seed up, before any other seed, and the first that won't do is named.
 - While the places left over are filled, a seed that's picked, or has a pick's cape, counts toward the
   200 that add nothing. So does each seed after the first that gives a used cape, however that cape lies

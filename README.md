@@ -64,7 +64,7 @@ filled from `--seed` onward. They're all numbered together, and nothing marks a 
 
 A pick is never left out. If one gives no puzzle, a used cape or another pick's cape, the command names
 its seed, exits with 1 and writes nothing. More picks than puzzles is a bad option, which exits with 2.
-A seed that's named twice counts once.
+A second `--pick` adds to the first, and a seed that's named twice counts once.
 
 ## How it works
 src/tailor.stet cuts a square roughly, heaps the pieces together, and shifts the seams until they fit.
