@@ -1,4 +1,3 @@
-import arrays
 import ./moves { Move }
 import ./pictures { shape_of }
 
@@ -101,9 +100,10 @@ test "however capes are run together, the file is refused or none is missed" (
 ) {
   var file = "", capes = List<Shape>()
   for (cells, joint) in entries {
-    [a, b, c] = arrays.map(cells, is_cloth => if is_cloth { "#" } else { "." })
-    file += "#{a}/{b}{c}{joint.marks}"
-    capes.push(shape_of("#{a} {b}{c}"))
+    marks = cells.map(is_cloth => if is_cloth { "#" } else { "." })
+    rows = ["#{marks[0]}", marks[1..].join("")]
+    file += "{rows.join("/")}{joint.marks}"
+    capes.push(shape_of(rows.join(" ")))
   }
 
   found = read_capes(file) catch _ { return }
