@@ -140,7 +140,8 @@ and slid but never flipped.
 - That the search for shorter answers doesn't report one that isn't there.
 - That seeds give different capes. test/variety.py counts two-piece capes at sizes 5 to 10, and
   three-piece ones at size 5.
-- That the command reads its options, each `--pick` and `--used` among them, and draws the puzzle that they ordered.
+- That the command reads its options, each `--pick` and `--used` among them, and draws the puzzle that
+  they ordered.
 - That a puzzle is found at all.
 - That two-piece puzzles with just one answer aren't refused. That check is compared with trying every
   cut at sides 3 and 4, and with a second solver at sides 5 to 8.
