@@ -53,7 +53,7 @@ test "with no options, each run makes a new puzzle for a square of 8" with scena
 test "refuses an option that's out of range" with scenarios {
   arguments = each("--size 4", "--size 17", "--pieces 1", "--pieces 4", "--hole maybe", "--seed x")
   with_tool(() => {
-    refused = run_command(arguments)
+    refused = run_command(each("", "--seed 1 ") + arguments)
     expect refused.exit_code == 2 and refused.stdout == ""
     expect refused.stderr.contains(arguments.cut(' ').0)
   })
@@ -62,7 +62,8 @@ test "refuses an option that's out of range" with scenarios {
 test "says when it can't save" with scenarios {
   with_tool(() => {
     refused = run_command("--seed 4 --size 5 -o missing/cape.svg")
-    expect refused.exit_code == 1 and refused.stderr.contains("missing/cape.svg")
+    expect refused.exit_code == 1 and refused.stdout == ""
+    expect refused.stderr.contains("missing/cape.svg")
   })
 }
 
@@ -93,22 +94,22 @@ test "an option overrides the seed, and changes nothing else" (seed: Int) {
     == Order { ..open, is_striped: false }
 }
 
-fn files_in_book() -> List<Text> {
+fn files_in(folder: Str) -> List<Text> {
   main_host()
-    .edit_disk(disk => disk.files.keys().filter(name => name.starts_with("book/")).sorted())
+    .edit_disk(disk => disk.files.keys().filter(name => name.starts_with("{folder}/")).sorted())
 }
 
-fn expect_booklet(arguments: Str, list: Str, page_count: Int) {
+fn expect_booklet(arguments: Str, list: Str, page_count: Int, folder: Str = "book") {
   expect run_command(arguments) == CommandResult { stdout: list }
-  expect files_in_book() == List.filled_by(page_count, at => "book/page-0{at + 1}.svg")
+  expect files_in(folder) == List.filled_by(page_count, at => "{folder}/page-0{at + 1}.svg")
 }
 
 // A failure prints no list, and leaves the folder as it was.
 fn expect_failure(arguments: Str, exit_code: u8, message: Str) {
-  before = files_in_book()
+  before = files_in("book")
   failed = run_command(arguments)
   expect failed.exit_code == exit_code and failed.stdout == "" and failed.stderr.contains(message)
-  expect files_in_book() == before
+  expect files_in("book") == before
 }
 
 test "a booklet of mixed kinds is listed easiest first" with scenarios {
@@ -185,7 +186,11 @@ test "a booklet that can't be filled says how many puzzles were found" with scen
       1,
       "found 10 ",
     )
-    expect_failure("--booklet 2 --folder book --seed 9223372036854775807 --size 5", 1, "found 1 ")
+    expect_failure(
+      "--booklet 2 --folder book --seed 9223372036854775807 --size 5",
+      1,
+      "found 1 of the puzzles, and then the seeds ran out",
+    )
   })
 }
 
@@ -326,6 +331,34 @@ test "a second --pick adds to the first" with scenarios {
     expect joined.exit_code == 0
     expect run_command("{options} --folder other --pick 17 --pick -3,40") == joined
   })
+}
+
+test "a seed that two --picks name takes one place" with scenarios {
+  list = """
+    1 --seed 9 --size 5 --pieces 2 --hole no --stripes no .......#/......##/########/########/###...../##....../#.......
+    2 --seed -3 --size 5 --pieces 2 --hole no --stripes no ##../###./#.../####/####/####/####/.###
+
+    """
+  with_tool(
+    () => expect_booklet("--booklet 2 {small_capes} --pick 9 --pick 9,-3", list, page_count: 3)
+  )
+}
+
+test "a pick displaces an earlier seed with its cape, in a folder whose parent is new"
+    with scenarios {
+  options = "--folder years/spring --seed 1 --size 5 --pieces 2 --hole no --pick 6"
+  list = """
+    1 --seed 2 --size 5 --pieces 2 --hole no --stripes no #....../###..../##...../#######/#######/....###/.....##
+    2 --seed 3 --size 5 --pieces 2 --hole no --stripes no .###/####/####/####/####/#.../###./##..
+    3 --seed 4 --size 5 --pieces 2 --hole no --stripes no #####../#####.#/#######/#######
+    4 --seed 6 --size 5 --pieces 2 --hole no --stripes yes #....../##...../#######/#######/#######/......#
+    5 --seed 5 --size 5 --pieces 2 --hole no --stripes no .#....../##.#####/########/########/......#.
+    6 --seed 7 --size 5 --pieces 2 --hole no --stripes no .#####/.#####/.###.#/.###../####../####..
+
+    """
+  with_tool(
+    () => expect_booklet("--booklet 6 {options}", list, page_count: 7, folder: "years/spring")
+  )
 }
 
 test "a pick that would repeat a cape is named, and no booklet is made" with scenarios {
