@@ -8,9 +8,8 @@ import ./taste
 
 pub type PuzzleCount = Int where 1 <= it <= 60
 
-// How many seeds in a row may give no puzzle, or a cape that has already come up, before the search
-// gives up.
-const max_misses = 200
+// The search gives up at this many dry seeds in a row. `try_seed` says which seeds are dry.
+const max_dry_seeds = 200
 
 pub type Entry { pub readonly order: Order, pub readonly puzzle: Puzzle }
   claim @order.gives(@puzzle)
@@ -25,7 +24,7 @@ pub Shortfall is Shown {
   fn text(self) -> LogLine {
     match @obstacle {
       :nothing_new =>
-        "found {@found} of the puzzles, and then {max_misses} seeds in a row gave no new cape"
+        "found {@found} of the puzzles, and then {max_dry_seeds} seeds in a row gave no new cape"
       :no_more_seeds => "found {@found} of the puzzles, and then the seeds ran out"
     }
   }
@@ -59,6 +58,10 @@ pub spec fn avoids(entries: [Entry], used: [Shape]) -> Bool {
   }
 }
 
+spec fn starts_with_picks(entries: [Entry], picks: [Int], order_for: fn(Int) -> Order) -> Bool {
+  picks.size <= entries.size and every at, pick in picks { entries[at].order == order_for(pick) }
+}
+
 // The seed is a pick, gives no puzzle, or repeats the cape of a pick or an earlier seed.
 spec fn is_dry(seed: Int, picks: [Int], first_seed: Int, order_for: fn(Int) -> Order) -> Bool {
   picks.has(seed) or tailor.make(order_for(seed)) is not some(made) or any other: Int {
@@ -68,8 +71,7 @@ spec fn is_dry(seed: Int, picks: [Int], first_seed: Int, order_for: fn(Int) -> O
   }
 }
 
-// Takes the picks, fills any places left by trying each seed from the first on, and returns the
-// puzzles with the easiest first.
+// Returns the puzzles of the picks, and of enough seeds from the first on, with the easiest first.
 pub fn gather(
   count: PuzzleCount,
   picks: [Int],
@@ -96,10 +98,16 @@ pub fn gather(
     }
   }
 
-  var entries = List<Entry>(), misses = 0
+  var entries = take_picks(picks, used, order_for)
+  fill_places(edit entries, count, picks, first_seed, used, order_for)
+  entries.sorted_by(each => each.rank())
+}
+
+fn take_picks(picks: [Int], used: [Shape], order_for: fn(Int) -> Order) -> List<Entry> {
+  var entries = List<Entry>()
   for at, seed in picks {
-    invariant entries.size == at
-    invariant every done in 0..at { entries[done].order == order_for(picks[done]) }
+    invariant entries.size == at and starts_with_picks(entries, picks[..at], order_for)
+    invariant has_no_repeats(entries) and avoids(entries, used)
 
     entry = new_entry(order_for(seed), entries, used) catch objection {
       fail BadPick { seed, objection }
@@ -108,11 +116,25 @@ pub fn gather(
     entries.push(entry)
   }
 
-  var used_and_seen = List<Shape>()
+  entries
+}
+
+// Adds to the picks' entries until there are enough, trying each seed from the first on.
+fn fill_places(
+  edit entries: List<Entry>,
+  count: PuzzleCount,
+  picks: [Int],
+  first_seed: Int,
+  used: [Shape],
+  order_for: fn(Int) -> Order,
+) {
+  proved require entries.size == picks.size <= count, starts_with_picks(entries, picks, order_for)
+  proved require has_no_repeats(entries), avoids(entries, used)
+
+  var used_and_seen = List<Shape>(), dry_seeds = 0
   for seed in first_seed..=Int.max_value() {
     invariant has_no_repeats(entries) and avoids(entries, used)
-    invariant picks.size <= entries.size <= count
-    invariant every at, pick in picks { entries[at].order == order_for(pick) }
+    invariant entries.size <= count and starts_with_picks(entries, picks, order_for)
     invariant every entry in entries {
       any other: Int {
         (picks.has(other) or first_seed <= other < seed) and entry.order == order_for(other)
@@ -125,46 +147,51 @@ pub fn gather(
       }
     }
 
-    invariant 0 <= misses < max_misses and first_seed <= seed - misses
-    invariant every missed in seed - misses..seed { is_dry(missed, picks, first_seed, order_for) }
+    invariant 0 <= dry_seeds < max_dry_seeds and first_seed <= seed - dry_seeds
+    invariant every dry in seed - dry_seeds..seed { is_dry(dry, picks, first_seed, order_for) }
 
     if entries.size == count { break }
 
-    // A pick is already in, and making its puzzle again could take seconds.
-    found: Entry? = if picks.has(seed) {
-      none
-    } else {
-      new_entry(order_for(seed), entries, used) catch objection {
-        // Meeting a used cape for the first time shows that the capes haven't run out.
-        if objection is :used_cape(cape) and not outlines.is_among(cape, used_and_seen) {
-          used_and_seen.push(cape)
-          misses = 0
-          continue
-        }
-
-        none
-      }
-    }
-
-    entry = found else {
-      prove is_dry(seed, picks, first_seed, order_for)
-      misses += 1
-      if misses == max_misses {
+    outcome = try_seed(order_for(seed), picks.has(seed), entries, used, used_and_seen)
+    dry_seeds = if outcome is :dry { dry_seeds + 1 } else { 0 }
+    match take outcome {
+      :new_cape(entry) => entries.push(entry)
+      :first_with_used_cape(cape) => used_and_seen.push(cape)
+      :dry => if dry_seeds == max_dry_seeds {
         fail Shortfall { found: entries.size, obstacle: :nothing_new }
       }
-
-      continue
     }
-
-    misses = 0
-    entries.push(entry)
   }
 
   if entries.size < count {
     fail Shortfall { found: entries.size, obstacle: :no_more_seeds }
   }
+}
 
-  entries.sorted_by(each => each.rank())
+type Outcome =
+  | new_cape(Entry)
+  | first_with_used_cape(Shape)  // It fills no place, but shows that the capes haven't run out.
+  | dry                          // Only this counts toward giving up.
+
+fn try_seed(
+  order: Order,
+  is_picked: Bool,
+  taken: [Entry],
+  used: [Shape],
+  used_and_seen: [Shape],
+) -> Outcome {
+  // A pick is already in, and making its puzzle again could take seconds.
+  if is_picked { return :dry }
+
+  entry = new_entry(order, taken, used) catch objection {
+    return match objection {
+      :no_puzzle | :same_cape_as(_) => :dry
+      :used_cape(cape) if outlines.is_among(cape, used_and_seen) => :dry
+      :used_cape(cape) => :first_with_used_cape(cape)
+    }
+  }
+
+  :new_cape(entry)
 }
 
 // Fails if the order gives no puzzle, or its cape is taken or used.

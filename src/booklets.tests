@@ -29,7 +29,7 @@ test "fewer pieces come first, then fewer turns, then the shorter key, then the 
     == [(2, 0, 13, 2), (3, 0, 8, 11), (3, 1, 6, 9), (3, 1, 6, 10), (3, 1, 7, 4), (3, 2, 5, 8)]
 }
 
-test "199 seeds in a row may add nothing, time after time, but not 200" {
+test "199 seeds in a row may be dry, time after time, but not 200" {
   set_time_limit(120s)
   expect seeds(gather(3, [], 0, [], seed => small(1 + seed / 200))) == [1, 2, 3]
   expect gather(3, [], 0, [], seed => small(1 + seed / 201)) fails Shortfall {
