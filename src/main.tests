@@ -1,6 +1,7 @@
 import server/scenarios {
   CommandResult, check_concurrent, main_host, read_file, run_command, write_file,
 }
+import ./command/listings { holed_and_striped, size_eight, size_five, size_seven, size_six }
 
 fn with_tool(scene: fn()) { scenarios.run(main, autostart: false, scene) }
 
@@ -114,31 +115,14 @@ fn expect_failure(arguments: Str, exit_code: u8, message: Str) {
 
 test "a booklet of mixed kinds is listed easiest first" with scenarios {
   set_time_limit(120s)
-  list = """
-    1 --seed 5 --size 6 --pieces 2 --hole no --stripes no .....##/#######/#######/##...##/####.../######./######.
-    2 --seed 1 --size 6 --pieces 2 --hole no --stripes no .######/.######/.#####./.#####./.####../#####../#####..
-    3 --seed 2 --size 6 --pieces 3 --hole yes --stripes no ####..../###...../###...../########/.#####.#/....####/....####/......##/......##
-    4 --seed 6 --size 6 --pieces 3 --hole yes --stripes yes .......#./.##..###./#########/#########/#.#######/####.....
-    5 --seed 7 --size 6 --pieces 3 --hole no --stripes no .##..##/###..##/###.###/#######/####.../####.../####.../##.....
-    6 --seed 3 --size 6 --pieces 3 --hole no --stripes no ######../#####.../#####.../..######/..#.####/....####/....##../....##../.....#..
-    7 --seed 4 --size 6 --pieces 3 --hole no --stripes no ..##./####./####./####./####./####./#####/#####/#..../###..
-
-    """
+  list = size_six.list([5, 1, 2, 6, 7, 3, 4])
   with_tool(
     () => expect_booklet("--booklet 7 --folder book --seed 1 --size 6", list, page_count: 8)
   )
 }
 
 const small_capes = "--folder book --seed 1 --size 5 --pieces 2 --hole no"
-const first_six = """
-  1 --seed 1 --size 5 --pieces 2 --hole no --stripes no .#####/.####./.###../.###../.###../.###../####..
-  2 --seed 2 --size 5 --pieces 2 --hole no --stripes no #....../###..../##...../#######/#######/....###/.....##
-  3 --seed 3 --size 5 --pieces 2 --hole no --stripes no .###/####/####/####/####/#.../###./##..
-  4 --seed 4 --size 5 --pieces 2 --hole no --stripes no #####../#####.#/#######/#######
-  5 --seed 5 --size 5 --pieces 2 --hole no --stripes no .#....../##.#####/########/########/......#.
-  6 --seed 7 --size 5 --pieces 2 --hole no --stripes no .#####/.#####/.###.#/.###../####../####..
-
-  """
+const first_six = size_five.list([1, 2, 3, 4, 5, 7])
 
 test "a booklet skips a seed whose cape is taken" with scenarios {
   with_tool(() => expect_booklet("--booklet 6 {small_capes}", first_six, page_count: 7))
@@ -147,12 +131,7 @@ test "a booklet skips a seed whose cape is taken" with scenarios {
 test "a booklet skips the capes of an earlier list, and one that was typed in" with scenarios {
   used = first_six
     + "\nprinted in May ......../####..../####..../.###.#../..##.#../..#####./..#####.\r\n##/#.\n"
-  list = """
-    1 --seed 9 --size 5 --pieces 2 --hole no --stripes no .......#/......##/########/########/###...../##....../#.......
-    2 --seed 14 --size 5 --pieces 2 --hole no --stripes no ######/######/######/##.###/##....
-    3 --seed 10 --size 5 --pieces 2 --hole no --stripes no ..#####/..#####/.####.#/#####../#####..
-
-    """
+  list = size_five.list([9, 14, 10])
   with_tool(() => {
     write_file("used.txt", used)
     expect_booklet("--booklet 3 {small_capes} --used used.txt", list, page_count: 4)
@@ -244,15 +223,7 @@ test "two booklets that race for one folder never mix" with scenarios {
 
 test "picks are listed among the rest, easiest first" with scenarios {
   set_time_limit(120s)
-  list = """
-    1 --seed 17 --size 6 --pieces 2 --hole yes --stripes no ######.../###.###../.######../..######./...######/...######
-    2 --seed 1 --size 6 --pieces 2 --hole no --stripes no .######/.######/.#####./.#####./.####../#####../#####..
-    3 --seed 40 --size 6 --pieces 3 --hole no --stripes no .........##/........###/...########/#.#########/###########/##.........
-    4 --seed 2 --size 6 --pieces 3 --hole yes --stripes no ####..../###...../###...../########/.#####.#/....####/....####/......##/......##
-    5 --seed 203 --size 6 --pieces 3 --hole no --stripes no #.#....../####...../#########/#########/###..####/###...##.
-    6 --seed 3 --size 6 --pieces 3 --hole no --stripes no ######../#####.../#####.../..######/..#.####/....####/....##../....##../.....#..
-
-    """
+  list = size_six.list([17, 1, 40, 2, 203, 3])
   with_tool(
     () => expect_booklet(
       "--booklet 6 --folder book --seed 1 --size 6 --pick 40,17,203",
@@ -264,30 +235,15 @@ test "picks are listed among the rest, easiest first" with scenarios {
 
 test "picks alone can fill a booklet, whatever the seed" with scenarios {
   set_time_limit(120s)
-  list = """
-    1 --seed 17 --size 8 --pieces 2 --hole yes --stripes no #######../#######../#######../.#.####../.#######./.#######./.########/.########/.########
-    2 --seed 40 --size 8 --pieces 3 --hole no --stripes no ..#######/..#######/..#######/..#######/..#######/..#######/..#####../#######../.####..../..###..../..###....
-    3 --seed 203 --size 8 --pieces 3 --hole no --stripes no ...###..../...#######/...#######/...#######/..########/..######../..######../########../########../....####..
-
-    """
+  list = size_eight.list([17, 40, 203])
   with_tool(() => expect_booklet("--booklet 3 --folder book --pick 203,17,40", list, page_count: 4))
 }
 
 test "the places that picks leave aren't filled with used capes" with scenarios {
   set_time_limit(120s)
   options = "--seed 1 --size 7 --pieces 3 --hole no --pick 90 --used used.txt"
-  used = """
-    1 --seed 2 --size 7 --pieces 3 --hole no --stripes no ..###.../..###.../..###.../..###.../#####.../#####.../######../#######./########/###...../###.....
-    2 --seed 1 --size 7 --pieces 3 --hole no --stripes no ..####.###/..########/.########./######..../######..../######..../######..../#........./#.........
-
-    """
-  list = """
-    1 --seed 90 --size 7 --pieces 3 --hole no --stripes yes ...###..../....##..../....###.../....####../....######/##..######/###.######/#######.../#######...
-    2 --seed 3 --size 7 --pieces 3 --hole no --stripes no ..........##/.........###/....########/..#######.##/#########.../#########.../#########...
-    3 --seed 5 --size 7 --pieces 3 --hole no --stripes no ....##/...###/...###/....##/....##/.#..##/.#####/.#####/######/######/######/###.../###...
-    4 --seed 4 --size 7 --pieces 3 --hole no --stripes no .......#/......##/....####/########/########/####..../####..../####..../####..../#####.../..###.../..##....
-
-    """
+  used = size_seven.list([2, 1])
+  list = size_seven.list([90, 3, 5, 4])
   with_tool(() => {
     write_file("used.txt", used)
     expect_booklet("--booklet 4 --folder book {options}", list, page_count: 4)
@@ -297,23 +253,14 @@ test "the places that picks leave aren't filled with used capes" with scenarios 
 test "a pick follows the booklet's options, and may be negative" with scenarios {
   set_time_limit(120s)
   options = "--seed 1 --size 8 --pieces 2 --hole yes --stripes yes --pick 500,-3"
-  list = """
-    1 --seed -3 --size 8 --pieces 2 --hole yes --stripes yes ########/########/.#######/..######/..######/..######/..###.##/..######/..######/..######
-    2 --seed 1 --size 8 --pieces 2 --hole yes --stripes yes ##......./###....../#########/#########/###.#####/#########/#########/#########/.....####/.......##
-    3 --seed 500 --size 8 --pieces 2 --hole yes --stripes yes ...####/..#####/#######/#######/#######/####.##/#######/#######/#######/#######
-
-    """
+  list = size_eight.list([-3, 1, 500])
   with_tool(() => expect_booklet("--booklet 3 --folder book {options}", list, page_count: 4))
 }
 
 test "the last seed can fill the place that a pick leaves" with scenarios {
   set_time_limit(120s)
   options = "--seed 9223372036854775807 --size 5 --pick 12"
-  list = """
-    1 --seed 12 --size 5 --pieces 2 --hole no --stripes no #######/#######/#.#####/..#####
-    2 --seed 9223372036854775807 --size 5 --pieces 3 --hole no --stripes yes ######../######../######../.....##./.....###/......##
-
-    """
+  list = size_five.list([12, 9223372036854775807])
   with_tool(() => expect_booklet("--booklet 2 --folder book {options}", list, page_count: 3))
 }
 
@@ -334,11 +281,7 @@ test "a second --pick adds to the first" with scenarios {
 }
 
 test "a seed that two --picks name takes one place" with scenarios {
-  list = """
-    1 --seed 9 --size 5 --pieces 2 --hole no --stripes no .......#/......##/########/########/###...../##....../#.......
-    2 --seed -3 --size 5 --pieces 2 --hole no --stripes no ##../###./#.../####/####/####/####/.###
-
-    """
+  list = size_five.list([9, -3])
   with_tool(
     () => expect_booklet("--booklet 2 {small_capes} --pick 9 --pick 9,-3", list, page_count: 3)
   )
@@ -347,15 +290,7 @@ test "a seed that two --picks name takes one place" with scenarios {
 test "a pick displaces an earlier seed with its cape, in a folder whose parent is new"
     with scenarios {
   options = "--folder years/spring --seed 1 --size 5 --pieces 2 --hole no --pick 6"
-  list = """
-    1 --seed 2 --size 5 --pieces 2 --hole no --stripes no #....../###..../##...../#######/#######/....###/.....##
-    2 --seed 3 --size 5 --pieces 2 --hole no --stripes no .###/####/####/####/####/#.../###./##..
-    3 --seed 4 --size 5 --pieces 2 --hole no --stripes no #####../#####.#/#######/#######
-    4 --seed 6 --size 5 --pieces 2 --hole no --stripes yes #....../##...../#######/#######/#######/......#
-    5 --seed 5 --size 5 --pieces 2 --hole no --stripes no .#....../##.#####/########/########/......#.
-    6 --seed 7 --size 5 --pieces 2 --hole no --stripes no .#####/.#####/.###.#/.###../####../####..
-
-    """
+  list = size_five.list([2, 3, 4, 6, 5, 7])
   with_tool(
     () => expect_booklet("--booklet 6 {options}", list, page_count: 7, folder: "years/spring")
   )
@@ -384,43 +319,26 @@ test "the help describes --pick" with scenarios {
   with_tool(() => { expect run_command("--help").stdout.contains("--pick SEEDS") })
 }
 
-const spring = """
-  1 --seed 1 --size 6 --pieces 2 --hole no --stripes no .######/.######/.#####./.#####./.####../#####../#####..
-  2 --seed 2 --size 6 --pieces 3 --hole yes --stripes no ####..../###...../###...../########/.#####.#/....####/....####/......##/......##
-  3 --seed 3 --size 6 --pieces 3 --hole no --stripes no ######../#####.../#####.../..######/..#.####/....####/....##../....##../.....#..
-
-  """
-const summer = """
-  1 --seed 5 --size 6 --pieces 2 --hole no --stripes no .....##/#######/#######/##...##/####.../######./######.
-  2 --seed 6 --size 6 --pieces 3 --hole yes --stripes yes .......#./.##..###./#########/#########/#.#######/####.....
-  3 --seed 4 --size 6 --pieces 3 --hole no --stripes no ..##./####./####./####./####./####./#####/#####/#..../###..
-
-  """
-const size_six = "--folder book --seed 1 --size 6"
+const spring = size_six.list([1, 2, 3])
+const summer = size_six.list([5, 6, 4])
+const mixed_capes = "--folder book --seed 1 --size 6"
 
 test "a second --used adds to the first, and each file is read on its own" with scenarios {
   set_time_limit(120s)
-  autumn = """
-    1 --seed 8 --size 6 --pieces 2 --hole no --stripes no ####./####./#####/#####/#####/#####/.####/.####
-    2 --seed 9 --size 6 --pieces 2 --hole yes --stripes no ...###/..####/######/######/###.##/######/####../##....
-    3 --seed 7 --size 6 --pieces 3 --hole no --stripes no .##..##/###..##/###.###/#######/####.../####.../####.../##.....
-
-    """
+  autumn = size_six.list([8, 9, 7])
   with_tool(() => {
     write_file("spring.txt", spring.trim_end())
     write_file("summer.txt", "\u{feff}{summer}")
-    arguments = "--booklet 3 {size_six} --used spring.txt --used summer.txt"
+    arguments = "--booklet 3 {mixed_capes} --used spring.txt --used summer.txt"
     expect_booklet(arguments, autumn, page_count: 4)
   })
 }
 
 test "a pick is refused if its cape is in an earlier --used file" with scenarios {
-  favorite = "1 --seed 17 --size 6 --pieces 2 --hole yes --stripes no "
-    + "######.../###.###../.######../..######./...######/...######\n"
   with_tool(() => {
-    write_file("spring.txt", favorite)
+    write_file("spring.txt", size_six.list([17]))
     write_file("summer.txt", summer)
-    arguments = "--booklet 2 {size_six} --pick 17 --used spring.txt --used summer.txt"
+    arguments = "--booklet 2 {mixed_capes} --pick 17 --used spring.txt --used summer.txt"
     expect_failure(arguments, 1, "picked seed 17 gives one of the used capes")
   })
 }
@@ -439,7 +357,7 @@ test "the first --used file that's unreadable or has a bad line is named" with s
     write_file("summer.txt", summer)
     write_file("torn.txt", "##/#.\n##/#\n")
     write_file("blotted.txt", "\n\n##/#x\n")
-    expect_failure("--booklet 2 {size_six} {options}", 1, message)
+    expect_failure("--booklet 2 {mixed_capes} {options}", 1, message)
   })
 }
 
@@ -456,8 +374,7 @@ fn UsedFile.contents(self) -> Text {
 
 test "a booklet has the first cape that's in no --used file" (files: UsedFiles) with scenarios {
   set_time_limit(120s)
-  first_new = [0, 1, 2].first_where(at => not files.any(file => file.has_cape[at])) else 3
-  (_, some(listing)) = first_six.lines()[first_new].cut(' ') else panic("a line has a number")
+  first_new = [1, 2, 3].first_where(seed => not files.any(file => file.has_cape[seed - 1])) else 4
   with_tool(() => {
     var arguments = "--booklet 1 {small_capes}"
     for at, file in files {
@@ -465,7 +382,7 @@ test "a booklet has the first cape that's in no --used file" (files: UsedFiles) 
       arguments += " --used used-{at}.txt"
     }
 
-    expect_booklet(arguments, "1 {listing}\n", page_count: 3)
+    expect_booklet(arguments, size_five.list([first_new]), page_count: 3)
   })
 }
 
@@ -476,7 +393,7 @@ test "the lines of a --used file may end in CR alone, and have notes" with scena
     .replace("2 --seed 2 --size 6 --pieces 3 --hole yes --stripes no", "issue #3 of 5/2026")
   with_tool(() => {
     write_file("used.txt", used)
-    expect_booklet("--booklet 3 {size_six} --used used.txt", summer, page_count: 4)
+    expect_booklet("--booklet 3 {mixed_capes} --used used.txt", summer, page_count: 4)
   })
 }
 
@@ -485,7 +402,7 @@ test "a --used list that's pasted onto another's last line is refused" with scen
     write_file("other.txt", "##/#.\n")
     write_file("joined.txt", "{spring.trim_end()}{summer}")
     expect_failure(
-      "--booklet 3 {size_six} --used other.txt --used joined.txt",
+      "--booklet 3 {mixed_capes} --used other.txt --used joined.txt",
       1,
       "line 3 of joined.txt: each line takes one cape, at its end",
     )
@@ -493,12 +410,11 @@ test "a --used list that's pasted onto another's last line is refused" with scen
 }
 
 test "two capes on one line of a --used file are refused" with scenarios {
-  capes = ".######/.######/.#####./.#####./.####../#####../#####.. "
-    + "####..../###...../###...../########/.#####.#/....####/....####/......##/......##"
+  capes = "{size_six.cape(1)} {size_six.cape(2)}"
   with_tool(() => {
     write_file("used.txt", "\r\n\r\n\r\n\r\r\r{capes}\n")
     expect_failure(
-      "--booklet 3 {size_six} --used used.txt",
+      "--booklet 3 {mixed_capes} --used used.txt",
       1,
       "line 7 of used.txt: each line takes one cape, at its end",
     )
@@ -507,36 +423,10 @@ test "two capes on one line of a --used file are refused" with scenarios {
 
 test "a booklet gets past more than 200 seeds whose capes were used" with scenarios {
   set_time_limit(120s)
-  used = """
-    1 --seed 9 --size 5 --pieces 2 --hole no --stripes no .......#/......##/########/########/###...../##....../#.......
-    2 --seed 73 --size 5 --pieces 2 --hole no --stripes no ####../.###../..##../..##../..##../..##../..###./..###./..####
-    3 --seed 22 --size 5 --pieces 2 --hole no --stripes no #......./########/########/#####.##/.......#
-    4 --seed 39 --size 5 --pieces 2 --hole no --stripes no ####.../.###.../.###.../..##.../..##.#./..#####/..#####
-    5 --seed 60 --size 5 --pieces 2 --hole no --stripes no #......../#..######/#########/#######.#
-    6 --seed 72 --size 5 --pieces 2 --hole no --stripes no #......../#.#######/#########/######..#
-    7 --seed 1 --size 5 --pieces 2 --hole no --stripes no .#####/.####./.###../.###../.###../.###../####..
-    8 --seed 2 --size 5 --pieces 2 --hole no --stripes no #....../###..../##...../#######/#######/....###/.....##
-    9 --seed 3 --size 5 --pieces 2 --hole no --stripes no .###/####/####/####/####/#.../###./##..
-    10 --seed 4 --size 5 --pieces 2 --hole no --stripes no #####../#####.#/#######/#######
-    11 --seed 14 --size 5 --pieces 2 --hole no --stripes no ######/######/######/##.###/##....
-    12 --seed 44 --size 5 --pieces 2 --hole no --stripes no #####.../#####.../.####.#./..###.##/...#####
-    13 --seed 99 --size 5 --pieces 2 --hole no --stripes no ...#####/.#.####./##.###../#####.../#####...
-    14 --seed 118 --size 5 --pieces 2 --hole no --stripes no ##../#.../####/####/####/####/...#/...#/####
-    15 --seed 144 --size 5 --pieces 2 --hole no --stripes no ###./#.../####/####/####/####/...#/...#/.###
-    16 --seed 151 --size 5 --pieces 2 --hole no --stripes no ..####/..####/..###./..###./..##../..##../#.##../####..
-    17 --seed 5 --size 5 --pieces 2 --hole no --stripes no .#....../##.#####/########/########/......#.
-    18 --seed 8 --size 5 --pieces 2 --hole no --stripes no ...####/...####/.#.###./.#.##../#####../#####..
-    19 --seed 10 --size 5 --pieces 2 --hole no --stripes no ..#####/..#####/.####.#/#####../#####..
-    20 --seed 7 --size 5 --pieces 2 --hole no --stripes no .#####/.#####/.###.#/.###../####../####..
-    21 --seed 83 --size 5 --pieces 2 --hole no --stripes no ..###./..####/..###./..###./.####./..###./#####.
-    22 --seed 139 --size 5 --pieces 2 --hole no --stripes no #####../.####../.####../..###../..###.#/..#####
-
-    """
-  list = """
-    1 --seed 268 --size 5 --pieces 2 --hole no --stripes no .#####/.#####/.####./...##./##.##./#####.
-    2 --seed 222 --size 5 --pieces 2 --hole no --stripes no .###/..##/.###/####/####/##../###./####
-
-    """
+  used = size_five.list([
+    9, 73, 22, 39, 60, 72, 1, 2, 3, 4, 14, 44, 99, 118, 144, 151, 5, 8, 10, 7, 83, 139,
+  ])
+  list = size_five.list([268, 222])
   with_tool(() => {
     write_file("used.txt", used)
     expect_booklet("--booklet 2 {small_capes} --stripes no --used used.txt", list, page_count: 3)
@@ -546,19 +436,7 @@ test "a booklet gets past more than 200 seeds whose capes were used" with scenar
 test "a booklet still gives up once all the capes are used" with scenarios {
   set_time_limit(120s)
   options = "--seed 1 --size 5 --pieces 2 --hole yes --stripes yes --used used.txt"
-  used = """
-    1 --seed 2 --size 5 --pieces 2 --hole yes --stripes yes ..#####/.##.###/###.##./#####../#####..
-    2 --seed 4 --size 5 --pieces 2 --hole yes --stripes yes #....../##...../#######/##..###/#######/....###
-    3 --seed 168 --size 5 --pieces 2 --hole yes --stripes yes ......#/#######/####..#/#######/####.../#......
-    4 --seed 32 --size 5 --pieces 2 --hole yes --stripes yes ###./####/####/#..#/####/####/####
-    5 --seed 197 --size 5 --pieces 2 --hole yes --stripes yes ####/##.#/##.#/##.#/####/####/####
-    6 --seed 6 --size 5 --pieces 2 --hole yes --stripes yes ###../##.../#####/#.###/#####/.####/...##
-    7 --seed 60 --size 5 --pieces 2 --hole yes --stripes yes ..#####/#.####./###.##./#####../#####..
-    8 --seed 1 --size 5 --pieces 2 --hole yes --stripes yes ###.../######/###.##/######/....##/...###
-    9 --seed 13 --size 5 --pieces 2 --hole yes --stripes yes .###../####../####../.###../.#.##./.###../.#####
-    10 --seed 117 --size 5 --pieces 2 --hole yes --stripes yes .#...../#######/#.#####/#######/...##.#/......#
-
-    """
+  used = holed_and_striped.list([2, 4, 168, 32, 197, 6, 60, 1, 13, 117])
   with_tool(() => {
     write_file("used.txt", used)
     expect_failure(
