@@ -3,20 +3,16 @@
 import itertools
 import os
 import re
-import subprocess
 import tempfile
 import xml.etree.ElementTree as xml
 from pathlib import Path
 
-from read_back import CLOCKWISE_TURNS, box, cell_at, drop_of, grid_of, read_cloth, turned
-from three_pieces import cut_length
+from drawings import CLOCKWISE_TURNS, box, cell_at, drop_of, grid_of, read_cloth
+from program import run
+from shapes import cut_length, outline, turned
 
 MM = 6
 SECTIONS = [("Puzzle", 2), ("Hint", 4), ("Key", 4)]
-
-
-def run(options):
-    return subprocess.check_output([os.environ["PROGRAM"], *options.split()], text=True)
 
 
 def figures(element):
@@ -34,12 +30,6 @@ def letters(figure):
 
 def pieces(figure):
     return {group.find("{*}text").text: read_cloth(group, figure) for group in figure}
-
-
-def outline(cape):
-    """Returns the cape's cells, the same however it's turned or mirrored."""
-    mirrored = {(-x, y): color for (x, y), color in cape.items()}
-    return min(tuple(sorted(turned(face, n))) for face in (cape, mirrored) for n in range(4))
 
 
 def spell(cape):

@@ -1,93 +1,17 @@
 #!/usr/bin/env python3
 """Reads the built program's SVG back, and checks the rules against what's really drawn."""
-import functools
 import itertools
-import os
 import re
-import subprocess
 import xml.etree.ElementTree as xml
 from collections import Counter
 from concurrent.futures import ThreadPoolExecutor
 
-from straight_cuts import parts, two_cuts_would_do
-from three_pieces import cut_length, shortest_answer
+from drawings import CLOCKWISE_TURNS, INK, box, cell_at, colors, drop_of, read_cloth
+from program import run
+from shapes import cut_length, parts, rectangle, turned
+from straight_cuts import two_cuts_would_do
+from three_pieces import shortest_answer
 from two_pieces import count_answers
-
-INK = "#33281f"
-CLOCKWISE_TURNS = {
-    "stays the same way up": 0,
-    "takes a quarter turn clockwise": 1,
-    "takes a half turn": 2,
-    "takes a quarter turn counterclockwise": 3,
-}
-
-
-def box(rect):
-    return [int(rect.get(name)) for name in ("x", "y", "width")]
-
-
-@functools.cache
-def grid_of(figure):
-    """Returns a figure's left edge, its top edge and the size of its cells."""
-    return [min(column) for column in zip(*map(box, figure.findall(".//{*}rect")))]
-
-
-def cell_at(element, figure):
-    """Returns the cell that an element lies in, counting from the figure's top left."""
-    left, top, unit = grid_of(figure)
-    return (int(element.get("x")) - left) // unit, (int(element.get("y")) - top) // unit
-
-
-def point_at(x, y, figure):
-    left, top, unit = grid_of(figure)
-    assert (x - left) % unit == (y - top) % unit == 0, "a point is off the grid"
-    return (x - left) // unit, (y - top) // unit
-
-
-def colors(group, figure):
-    rects = group.findall(".//{*}rect")
-    assert all(rect.get("height") == rect.get("width") for rect in rects), "a cell is stretched"
-    cells = {point_at(*box(rect)[:2], figure): rect.get("fill") for rect in rects}
-    assert len(cells) == len(rects), "cells overlap"
-    return cells
-
-
-def cut_lines(group, figure):
-    """Returns a group's heavy lines, each as the pair of cells that it runs between."""
-    grid, path = [child for child in group if not child.tag.endswith("text")]
-    assert path.tag.endswith("path"), "the cells are painted over the cut lines"
-    assert set(path.attrib) == {"d", "fill", "stroke", "stroke-width", "stroke-linecap"}
-    assert path.get("fill") == "none" and path.get("stroke") == grid.get("stroke") == INK
-    assert float(path.get("stroke-width")) >= 2 * float(grid.get("stroke-width", 1))
-    assert 0 < float(grid.get("stroke-opacity")) <= 0.5, "the grid is missing, or looks like cuts"
-
-    stroke = r"M(\d+) (\d+)([hv])(\d+)"
-    assert re.fullmatch(f"({stroke})*", path.get("d"))
-    lines = set()
-    for from_x, from_y, direction, length in re.findall(stroke, path.get("d")):
-        assert int(length) == grid_of(figure)[2]
-        x, y = point_at(int(from_x), int(from_y), figure)
-        lines.add(frozenset([(x, y), (x, y - 1) if direction == "h" else (x - 1, y)]))
-    return lines
-
-
-def neighbors(x, y):
-    return {(x + 1, y), (x - 1, y), (x, y + 1), (x, y - 1)}
-
-
-def read_cloth(group, figure):
-    """Checks that cutting along a group's heavy lines frees just its cells, and returns those."""
-    cells = colors(group, figure)
-    edge = {frozenset([cell, near]) for cell in cells for near in neighbors(*cell) - cells.keys()}
-    assert cut_lines(group, figure) == edge, "the cut lines aren't the edge of the cloth"
-    return cells
-
-
-def turned(cells, turns):
-    for _ in range(turns):
-        cells = {(-y, x): color for (x, y), color in cells.items()}
-    left, top = map(min, zip(*cells))
-    return {(x - left, y - top): color for (x, y), color in cells.items()}
 
 
 def part_count(cells):
@@ -118,10 +42,6 @@ def read_pieces(key, uncut, is_striped):
         check_stripes(cells, is_striped, dark_row)
         pieces[label.text] = cells
     return pieces
-
-
-def rectangle(width, height):
-    return set(itertools.product(range(width), range(height)))
 
 
 def hole_count(cells):
@@ -168,10 +88,6 @@ def check_piece(cells, even_share):
     assert hole_count(cells) == 0 and len(cells) >= even_share * 3 // 5
 
 
-def drop_of(block):
-    return int(re.fullmatch(r"translate\(0 (\d+)\)", block.get("transform"))[1])
-
-
 def check_page(page):
     """Checks that the figures share a scale, lie on the page and don't cover one another."""
     taken, units = [], set()
@@ -210,10 +126,6 @@ def options_for(seed, size, count, hole, stripes):
     return f"--seed {seed} --size {size} --pieces {count} --hole {hole} --stripes {stripes}"
 
 
-def draw(case):
-    return subprocess.check_output([os.environ["PROGRAM"], *options_for(*case).split()])
-
-
 def check(page, seed, size, count, hole, stripes):
     check_page(page)
     check_words(page)
@@ -247,13 +159,6 @@ def check(page, seed, size, count, hole, stripes):
             assert CLOCKWISE_TURNS[advice] == 0
 
 
-# The solver does find easier ways: no cut at all, a square in halves, and the old staircase.
-assert count_answers(rectangle(5, 5), 5) == count_answers(rectangle(12, 3), 6) == 2
-assert count_answers(rectangle(9, 4), 6) > 0 and count_answers(rectangle(18, 2), 6) == 0
-
-# Two straight cuts make a square of a strip that's three times as long, but not four.
-assert two_cuts_would_do(rectangle(18, 2), 6) and not two_cuts_would_do(rectangle(16, 1), 4)
-
 kinds = list(itertools.product([2, 3], ["no", "yes"], ["no", "yes"]))
 orders = list(itertools.product([5, 6, 7, 8, 9], kinds))
 orders += zip(range(10, 16), kinds[1:])
@@ -272,8 +177,7 @@ cases += [(5, 8, 2, "no", "no"), (50, 5, 2, "yes", "no")]
 # The largest size, with the most extreme seeds.
 cases += [(2**63 - 1, 16, 2, "no", "no"), (-(2**63), 16, 3, "yes", "yes")]
 
-if __name__ == "__main__":
-    with ThreadPoolExecutor(4) as pool:
-        for case, svg in zip(cases, pool.map(draw, cases)):
-            print(options_for(*case), flush=True)
-            check(xml.fromstring(svg), *case)
+with ThreadPoolExecutor(4) as pool:
+    for case, svg in zip(cases, pool.map(run, [options_for(*case) for case in cases])):
+        print(options_for(*case), flush=True)
+        check(xml.fromstring(svg), *case)

@@ -1,17 +1,7 @@
 """Solves a cape with two straight cuts, by another method than the program's."""
 import itertools
 
-
-def parts(cells):
-    unseen, found = set(cells), []
-    while unseen:
-        part = [unseen.pop()]
-        for x, y in part:
-            near = unseen & {(x + 1, y), (x - 1, y), (x, y + 1), (x, y - 1)}
-            unseen -= near
-            part += near
-        found.append(frozenset(part))
-    return found
+from shapes import parts
 
 
 def halves(cloth):

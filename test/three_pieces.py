@@ -7,20 +7,11 @@ square, and never gives up.
 import itertools
 from collections import namedtuple
 
-from straight_cuts import parts
+from shapes import cut_length, parts
 
 # `spots` has the spot in the square for each cell under the frame, and `filled` has those as bits.
 # `shift` is 1 if it takes even rows to odd ones.
 Frame = namedtuple("Frame", "spots filled shift")
-
-
-def cut_length(owners):
-    """Counts the edges whose two cells have different owners."""
-    return sum(
-        owners.get(near, owner) != owner
-        for (x, y), owner in owners.items()
-        for near in [(x + 1, y), (x, y + 1)]
-    )
 
 
 def windows(cape, side, is_striped):
