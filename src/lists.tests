@@ -1,6 +1,8 @@
 import ./moves { Move }
 import ./pictures { shape_of }
 
+fn capes_in(contents: [u8]) -> List<Shape> { read_capes("used.txt", contents) }
+
 expect spell(shape_of("..... ..##. .##.. ..#..")) == ".##/##./.#."
 
 test "a cape reads back as it was drawn, wherever it lay" (marks: [Bool; 16], dx: i8, dy: i8) {
@@ -8,19 +10,19 @@ test "a cape reads back as it was drawn, wherever it lay" (marks: [Bool; 16], dx
   if shape.is_empty() { return }
 
   box = grid.bounds(shape)
-  expect read_capes(spell(Move { dx, dy }.apply_all(shape)))
+  expect capes_in(spell(Move { dx, dy }.apply_all(shape)))
     == [Move { dx: -box.left, dy: -box.top }.apply_all(shape)]
 }
 
 test "only the last word of each line that isn't blank counts" {
-  expect read_capes("1 --seed 4 ### ##/#.\r\n\r\n \t\nMay\t.../.#./... \r\n#.#")
+  expect capes_in("1 --seed 4 ### ##/#.\r\n\r\n \t\nMay\t.../.#./... \r\n#.#")
     == [shape_of("## #."), shape_of("... .#."), shape_of("#.#")]
-  expect read_capes("").is_empty()
+  expect capes_in("").is_empty()
 }
 
 test "a file from Windows may have a byte-order mark, or notes that aren't UTF-8" {
-  expect read_capes("\u{feff}##\r\n") == [shape_of("##")]
-  expect read_capes(concat(["M", [0xe4], "rz ##\r\n"])) == [shape_of("##")]
+  expect capes_in("\u{feff}##\r\n") == [shape_of("##")]
+  expect capes_in(concat(["M", [0xe4], "rz ##\r\n"])) == [shape_of("##")]
 }
 
 test "the first bad line is named, and blank lines count toward its number" {
@@ -38,8 +40,8 @@ test "the first bad line is named, and blank lines count toward its number" {
     ("##/#. May", Mistake.misplaced_cape),
   )
 
-  expect read_capes("##/#.\n\n{word}\nworse\n") fails BadLine(bad)
-    and bad == BadLine { number: 3, mistake }
+  expect capes_in("##/#.\n\n{word}\nworse\n") fails BadLine(bad)
+    and bad == BadLine { file_name: "used.txt", number: 3, mistake }
 }
 
 table Ending | marks: Str {
@@ -78,10 +80,10 @@ test "a file gives each line's cape, or its first line with another" (
   }
 
   if first_bad is some(number) {
-    expect read_capes(file) fails BadLine(bad)
-      and bad == BadLine { number, mistake: :misplaced_cape }
+    expect capes_in(file) fails BadLine(bad)
+      and bad == BadLine { file_name: "used.txt", number, mistake: :misplaced_cape }
   } else {
-    expect read_capes(file) == capes
+    expect capes_in(file) == capes
   }
 }
 
@@ -106,6 +108,6 @@ test "however capes are run together, the file is refused or none is missed" (
     capes.push(shape_of(rows.join(" ")))
   }
 
-  found = read_capes(file) catch _ { return }
+  found = capes_in(file) catch _ { return }
   expect found == capes
 }

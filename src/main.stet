@@ -4,12 +4,12 @@ import random
 import ./answers
 import ./booklets { PuzzleCount }
 import ./folders
-import ./grid { Shape }
 import ./layouts { Side }
 import ./lists
 import ./outlines { are_alike }
 import ./pages
 import ./picks { SeedList }
+import ./recipes
 import ./sheets { Sheet }
 import ./tailor { Order, PieceCount }
 
@@ -87,33 +87,12 @@ fn order_for(options: Options, seed: Int) -> Order {
   }
 }
 
-fn yes_or_no(is_so: Bool) -> Str {
-  if is_so { "yes" } else { "no" }
-}
-
-// The options that make this puzzle again.
-fn recipe(order: Order) -> Text {
-  "--seed {order.seed} --size {order.side} --pieces {order.piece_count}"
-    + " --hole {yes_or_no(order.has_hole)} --stripes {yes_or_no(order.is_striped)}"
-}
-
-data BadList { name: Text, line: lists.BadLine }
-
-BadList is Shown {
-  fn text(self) -> LogLine { "line {@line.number} of {@name}: {@line.mistake.message}" }
-}
-
-fn read_used(file: cli.File) -> List<Shape> {
-  contents = io.read(file.path())
-  lists.read_capes(contents) catch line { fail BadList { name: file.text(), line } }
-}
-
 // Saves the pages, and then prints the list.
 fn make_booklet(options: Options, count: PuzzleCount, first_seed: Int, folder: Path) {
   // Every file of used capes has been read, and none of its capes comes back.
   claim before pages.draw(puzzles) {
     every file in options.used {
-      any read_used(named) returned capes {
+      any lists.read_file(named) returned capes {
         identical(named, file) and every puzzle in puzzles {
           every cape in capes { not are_alike(puzzle.cape, cape) }
         }
@@ -134,19 +113,7 @@ fn make_booklet(options: Options, count: PuzzleCount, first_seed: Int, folder: P
 
   // The search can take minutes, so a folder that won't do is refused before it too.
   folders.check_is_free(folder)
-  var used = List<Shape>()
-  for at, file in options.used {
-    invariant every done in options.used[..at] {
-      any read_used(named) returned capes {
-        identical(named, done) and every cape in capes {
-          any kept in used { identical(kept, cape) }
-        }
-      }
-    }
-
-    used += read_used(file)
-  }
-
+  used = lists.read_files(options.used)
   picked = picks.merge(options.pick)
   prove every given in options.pick {
     every seed in given.seeds { picked.has(seed) }
@@ -154,13 +121,7 @@ fn make_booklet(options: Options, count: PuzzleCount, first_seed: Int, folder: P
 
   entries = booklets.gather(count, picked, first_seed, used, seed => order_for(options, seed))
   folders.save_pages(folder, pages.draw(entries.map(entry => entry.puzzle)))
-
-  var list = ""
-  for at, entry in entries {
-    list += "{at + 1} {recipe(entry.order)} {lists.spell(entry.puzzle.cape)}\n"
-  }
-
-  io.write_stdout(list)
+  io.write_stdout(lists.write(entries))
 }
 
 fn main() -> u8 {
@@ -175,7 +136,7 @@ fn main() -> u8 {
   puzzle = tailor.make(order)
     else return io.report(1, "cape: seed {order.seed} gave no puzzle of this kind, so try another")
 
-  svg = sheets.draw(options.sheet else :both, puzzle, recipe(order))
+  svg = sheets.draw(options.sheet else :both, puzzle, recipes.spell(order))
   io.save_or_print(options.out?.path(), add => add(svg)) catch e {
     return io.report(1, "cape: {e}")
   }
