@@ -2,7 +2,7 @@ import cli
 import io
 import random
 import ./answers
-import ./booklets { PuzzleCount }
+import ./booklets { Entry, PuzzleCount }
 import ./folders
 import ./layouts { Side }
 import ./lists
@@ -87,7 +87,19 @@ fn order_for(options: Options, seed: Int) -> Order {
   }
 }
 
-// Saves the pages, and then prints the list.
+data NoPuzzle { seed: Int }
+
+NoPuzzle is Shown {
+  fn text(self) -> LogLine { "seed {@seed} gave no puzzle of this kind, so try another" }
+}
+
+fn make_sheet(options: Options, seed: Int) {
+  order = order_for(options, seed)
+  puzzle = tailor.make(order) else fail NoPuzzle { seed }
+  svg = sheets.draw(options.sheet else :both, puzzle, recipes.spell(order))
+  io.save_or_print(options.out?.path(), add => add(svg))
+}
+
 fn make_booklet(options: Options, count: PuzzleCount, first_seed: Int, folder: Path) {
   // Every file of used capes has been read, and none of its capes comes back.
   claim before pages.draw(puzzles) {
@@ -113,33 +125,32 @@ fn make_booklet(options: Options, count: PuzzleCount, first_seed: Int, folder: P
 
   // The search can take minutes, so a folder that won't do is refused before it too.
   folders.check_is_free(folder)
+  publish(choose_puzzles(options, count, first_seed), folder)
+}
+
+fn choose_puzzles(options: Options, count: PuzzleCount, first_seed: Int) -> List<Entry> {
   used = lists.read_files(options.used)
   picked = picks.merge(options.pick)
-  prove every given in options.pick {
-    every seed in given.seeds { picked.has(seed) }
-  }
+  booklets.gather(count, picked, first_seed, used, seed => order_for(options, seed))
+}
 
-  entries = booklets.gather(count, picked, first_seed, used, seed => order_for(options, seed))
+// Saves the pages, and then prints the list.
+fn publish(entries: [Entry], folder: Path) {
   folders.save_pages(folder, pages.draw(entries.map(entry => entry.puzzle)))
   io.write_stdout(lists.write(entries))
 }
 
-fn main() -> u8 {
-  options = cli.read<Options>("cape") catch e { return cli.report(e) }
+fn make(options: Options) {
   seed = options.seed else Random.below(1_000_000)
   if options.booklet is some(count) and options.folder is some(folder) {
-    make_booklet(options, count, seed, folder.path()) catch e { return io.report(1, "cape: {e}") }
-    return 0
+    make_booklet(options, count, seed, folder.path())
+  } else {
+    make_sheet(options, seed)
   }
+}
 
-  order = order_for(options, seed)
-  puzzle = tailor.make(order)
-    else return io.report(1, "cape: seed {order.seed} gave no puzzle of this kind, so try another")
-
-  svg = sheets.draw(options.sheet else :both, puzzle, recipes.spell(order))
-  io.save_or_print(options.out?.path(), add => add(svg)) catch e {
-    return io.report(1, "cape: {e}")
-  }
-
+fn main() -> u8 {
+  options = cli.read<Options>("cape") catch e { return cli.report(e) }
+  make(options) catch e { return io.report(1, "cape: {e}") }
   0
 }

@@ -66,6 +66,9 @@ test "says when it can't save" with scenarios {
   })
 }
 
+// No seed is known to give no puzzle, so this is all that can be tested of one.
+expect "{NoPuzzle { seed: -3 }}" == "seed -3 gave no puzzle of this kind, so try another"
+
 const no_options = Options {
   seed: none,
   pieces: none,

@@ -25,6 +25,9 @@ spec fn is_picked(seed: Int, lists: [SeedList]) -> Bool {
 pub fn merge(lists: [SeedList]) -> List<Int> {
   claim every seed: Int { result.has(seed) == is_picked(seed, lists) }
   claim result.strictly_sorted((low, high) => low < high)
+  claim every list in lists {
+    every seed in list.seeds { result.has(seed) }
+  }
 
   var seeds = lists.flat_map(list => list.seeds).sorted()
   seeds.dedup()
