@@ -32,6 +32,12 @@ pub spec fn has_shortest_key(puzzle: Puzzle) -> Bool {
   }
 }
 
+// Says which puzzles need the shortest key. The claims check `tailor.needs_shortest_key` against
+// this, so neither may call the other.
+pub spec fn is_key_short_enough(puzzle: Puzzle) -> Bool {
+  if puzzle.pieces.size == 3 and puzzle.side <= 10 { has_shortest_key(puzzle) }
+}
+
 // If nothing counted as an answer, every key would be the shortest.
 pub proof fn key_is_an_answer(puzzle: Puzzle) {
   require puzzle.pieces.size == 3

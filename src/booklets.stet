@@ -15,7 +15,7 @@ pub type Entry { pub readonly order: Order, pub readonly puzzle: Puzzle }
   claim @order.gives(@puzzle)
   claim @order.is_filled_by(@puzzle)
   claim taste.is_far_from_square(@puzzle.side, @puzzle.cape)
-  claim if @puzzle.pieces.size == 3 and @puzzle.side <= 10 { answers.has_shortest_key(@puzzle) }
+  claim answers.is_key_short_enough(@puzzle)
 
 pub type Obstacle = nothing_new | no_more_seeds
 pub data Shortfall { found: Int, obstacle: Obstacle }

@@ -14,14 +14,10 @@ import ./sheets { Sheet }
 import ./tailor { Order, PieceCount }
 
 // Up to size 10, no reader can make the square with less cutting than a three-piece key shows.
-claim before sheets.draw(_, puzzle, _) {
-  if puzzle.pieces.size == 3 and puzzle.side <= 10 { answers.has_shortest_key(puzzle) }
-}
+claim before sheets.draw(_, puzzle, _) { answers.is_key_short_enough(puzzle) }
 
 claim before pages.draw(puzzles) {
-  every puzzle in puzzles {
-    if puzzle.pieces.size == 3 and puzzle.side <= 10 { answers.has_shortest_key(puzzle) }
-  }
+  every puzzle in puzzles { answers.is_key_short_enough(puzzle) }
 }
 
 // A reader never meets one cape under two numbers of a booklet.

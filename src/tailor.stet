@@ -41,9 +41,7 @@ pub spec fn Order.gives(self, puzzle: Puzzle) -> Bool {
 pub fn make(order: Order, max_attempts: Int = 5_000) -> Puzzle? {
   claim if result is some(puzzle) { order.is_filled_by(puzzle) }
   claim if result is some(puzzle) { taste.is_far_from_square(puzzle.side, puzzle.cape) }
-  claim if result is some(puzzle) and order.piece_count == 3 and order.side <= 10 {
-    answers.has_shortest_key(puzzle)
-  }
+  claim if result is some(puzzle) { answers.is_key_short_enough(puzzle) }
 
   var rng = random.new(order.seed), shortlist = List<Scored<Puzzle>>()
   turns = pick_turns(order, edit rng)
@@ -68,9 +66,7 @@ fn winner(shortlist: [Scored<Puzzle>]) -> Puzzle? {
     any found in shortlist { identical(found.item, puzzle) }
   }
 
-  claim if result is some(puzzle) and needs_shortest_key(puzzle) {
-    answers.has_shortest_key(puzzle)
-  }
+  claim if result is some(puzzle) { answers.is_key_short_enough(puzzle) }
 
   for found in shortlist.sorted_by(each => each.score.dullness) {
     if needs_shortest_key(found.item) and not answers.confirms_key(found.item) { continue }
