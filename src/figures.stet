@@ -4,16 +4,12 @@ import ./grid { Bounds, Cell, Shape }
 import ./moves
 import ./puzzles { Piece, Puzzle }
 
-pub const page_width = 800
 pub const ink = "#33281f"
 
 const arrow_room = 90
 
 // The room that a figure may fill. It's centered from side to side.
 pub data Frame { left: Int, width: Int, height: Int }
-
-const sheet_margin = 60
-const on_sheet = Frame { left: sheet_margin, width: page_width - 2 * sheet_margin, height: 380 }
 
 // A color, and the darker one for its stripes.
 pub data Dye { ground: Text, stripe: Text }
@@ -72,7 +68,7 @@ fn Stage.show(self, cape: [Html], square: [Html]) -> Block {
   Block { svg, height: @height }
 }
 
-pub fn uncut(puzzle: Puzzle, frame: Frame = on_sheet) -> Block {
+pub fn uncut(puzzle: Puzzle, frame: Frame) -> Block {
   stage = Stage(puzzle, frame)
   stage.show(
     [stage.cape.cloth(puzzle.cape, uncut_cloth)],
@@ -104,7 +100,7 @@ fn Pin.new(piece: Piece) -> Pin {
   Pin { in_cape, in_square: piece.move.undo(in_cape) }
 }
 
-pub fn in_pieces(puzzle: Puzzle, frame: Frame = on_sheet) -> Block {
+pub fn in_pieces(puzzle: Puzzle, frame: Frame) -> Block {
   stage = Stage(puzzle, frame)
   var cape = List<Html>(), square = List<Html>()
   for at, piece in puzzle.pieces {

@@ -1,8 +1,10 @@
 import ./pictures { shape_of }
 import ./samples
 
+const any_frame = Frame { left: 60, width: 680, height: 380 }
+
 test "the key has each piece twice, in its own color and with its letter" {
-  svg = in_pieces(samples.hook()).svg.text()
+  svg = in_pieces(samples.hook(), any_frame).svg.text()
   for marking in markings {
     expect svg.count(marking.dye.ground) == 6 and svg.count(marking.dye.stripe) == 0
     expect svg.count(">{marking.letter}<") == 2
@@ -10,7 +12,7 @@ test "the key has each piece twice, in its own color and with its letter" {
 }
 
 test "the uncut figure shows the stripes, and no pieces" {
-  svg = uncut(samples.striped_sash()).svg.text()
+  svg = uncut(samples.striped_sash(), any_frame).svg.text()
   for dye in [uncut_cloth, empty_frame] {
     expect svg.count(dye.ground) == 6 and svg.count(dye.stripe) == 3
   }
@@ -45,9 +47,9 @@ test "a letter lies on its piece, even if the piece's middle doesn't" {
 }
 
 test "a hint is the uncut figure, with each letter once in each shape" {
-  svg = hint(samples.hook(), on_sheet).svg.text()
+  svg = hint(samples.hook(), any_frame).svg.text()
   expect svg.count(uncut_cloth.ground) == 9 and svg.count(empty_frame.ground) == 9
-  expect svg.count("M") == uncut(samples.hook()).svg.text().count("M")
+  expect svg.count("M") == uncut(samples.hook(), any_frame).svg.text().count("M")
   for marking in markings {
     expect svg.count(">{marking.letter}<") == 2 and not svg.contains(marking.dye.ground)
   }

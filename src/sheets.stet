@@ -1,12 +1,15 @@
 // Sets the riddle and its key on an SVG page.
 import markup
-import ./figures { Block, ink, page_width }
+import ./figures { Block, Frame, ink }
 import ./puzzles { Puzzle }
 import ./sentences
 
 pub type Sheet = puzzle | key | both
 
+const page_width = 800
 const middle = page_width / 2
+const margin = 60
+const frame = Frame { left: margin, width: page_width - 2 * margin, height: 380 }
 
 pub fn draw(sheet: Sheet, puzzle: Puzzle, footnote: Str) -> Text {
   body = match sheet {
@@ -24,11 +27,11 @@ pub fn draw(sheet: Sheet, puzzle: Puzzle, footnote: Str) -> Text {
 
 fn riddle(puzzle: Puzzle) -> List<Block> {
   sentences.riddle(puzzle).map(sentence => words(sentence))
-    + [space(32), figures.uncut(puzzle), space(36)]
+    + [space(32), figures.uncut(puzzle, frame), space(36)]
 }
 
 fn key(puzzle: Puzzle) -> List<Block> {
-  [words("The Key", 24), space(20), figures.in_pieces(puzzle), space(24)]
+  [words("The Key", 24), space(20), figures.in_pieces(puzzle, frame), space(24)]
     + sentences.key(puzzle).map(sentence => words(sentence))
     + [space(24)]
 }
