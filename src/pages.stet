@@ -46,11 +46,8 @@ fn Section.row(self, number: Int, puzzle: Puzzle) -> Html {
   match self {
     :puzzles =>
       words_above(title, sentences.riddle(puzzle), room, frame => figures.uncut(puzzle, frame))
-    :hints => {
-      words =
-        sentences.hint(puzzle) + ["Each letter marks the same cell of its piece in both shapes."]
-      words_beside(title, words, room, frame => figures.hint(puzzle, frame))
-    }
+    :hints =>
+      words_beside(title, sentences.hint(puzzle), room, frame => figures.hint(puzzle, frame))
     :keys =>
       words_beside(title, sentences.key(puzzle), room, frame => figures.in_pieces(puzzle, frame))
   }

@@ -17,9 +17,11 @@ pub fn riddle(puzzle: Puzzle) -> List<Text> {
 }
 
 pub fn hint(puzzle: Puzzle) -> List<Text> {
-  List.filled_by(puzzle.pieces.size, at => {
+  turns = List.filled_by(puzzle.pieces.size, at => {
     "Piece {figures.markings[at].letter} {way_back(puzzle.pieces[at].move.turn)}."
   })
+
+  turns + ["Each letter marks the same cell of its piece in both shapes."]
 }
 
 pub fn key(puzzle: Puzzle) -> List<Text> {
