@@ -133,7 +133,7 @@ fn View.cloth(self, shape: Shape, dye: Dye) -> Html {
   var cells = List<Html>(), outline = ""
 
   // The shape's own order would give the pieces away to anyone who read the file.
-  for cell in shape.keys().sorted_by(each => (each.y, each.x)) {
+  for cell in shape.keys().sorted_by(grid.reading_order) {
     (x, y) = @top_left(cell)
     fill = if @is_striped and moves.is_on_stripe(cell) { dye.stripe } else { dye.ground }
     cells.push("\n<rect x=\"{x}\" y=\"{y}\" width=\"{@unit}\" height=\"{@unit}\" fill=\"{fill}\"/>")

@@ -11,6 +11,9 @@ pub data Bounds { left: Int, top: Int, width: Int, height: Int }
 
 pub fn Cell.offset(self, dx: Int, dy: Int) -> Cell { Cell { x: @x + dx, y: @y + dy } }
 
+// Sorting by this goes row by row from the top, and along each row from the left.
+pub fn reading_order(cell: Cell) -> (Int, Int) { (cell.y, cell.x) }
+
 // The cells that share an edge with this one.
 pub fn Cell.neighbors(self) -> [Cell; 4] {
   claim every cell: Cell { result.has(cell) == share_an_edge(self, cell) }

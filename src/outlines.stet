@@ -115,5 +115,5 @@ fn first_cell(shape: Shape) -> Cell? {
       and every cell in shape { first.y < cell.y or first.y == cell.y and first.x <= cell.x }
   }
 
-  shape.keys().min_by(cell => (cell.y, cell.x))
+  shape.keys().min_by(grid.reading_order)
 }

@@ -1,6 +1,6 @@
 // Searches for a way to make the square with just two straight cuts. Each cut runs along one grid
 // line, and divides one piece of cloth in two.
-import ./grid { Cell, Shape }
+import ./grid { Cell, Shape, reading_order }
 import ./moves { Move, Turn }
 
 // Parts each of these cells from its neighbor at (dx, dy).
@@ -68,8 +68,6 @@ fn Cut.piece_beside(self, cloth: Shape) -> Shape {
 
   piece
 }
-
-fn reading_order(cell: Cell) -> (Int, Int) { (cell.y, cell.x) }
 
 // The room's first cell has to be covered by the first cell of some piece, once that's turned.
 fn can_fill(room: Shape, pieces: [Shape], is_striped: Bool) -> Bool {
