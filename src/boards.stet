@@ -26,8 +26,6 @@ pub fn Board.toggle(edit self, cell: Cell) {
   @rows[cell.y] ^= u64(1) << cell.x
 }
 
-pub fn Board.clear(edit self) { @rows.fill(0) }
-
 pub fn Board.add_all(edit self, other: Board) {
   for y, row in other.rows { @rows[y] |= row }
 }

@@ -48,14 +48,14 @@ pub fn rough(side: Side, turns: [Turn], is_striped: Bool, edit rng: Rng) -> Layo
   var layout = Layout { side, panels: [], owners: List.filled(side * side, unowned) }
   var frontier = List<(Cell, Int)>()
   cells = grid.Bounds { left: 0, top: 0, width: side, height: side }.cells()
-  for owner, seed in rng.sample(cells, turns.size) {
+  for owner, start in rng.sample(cells, turns.size) {
     layout.panels.push(Panel {
       move: random_move(side, turns[owner], is_striped, edit rng),
       board: empty_board(side),
     })
 
-    layout.assign(seed, owner)
-    for next in seed.neighbors() { frontier.push((next, owner)) }
+    layout.assign(start, owner)
+    for next in start.neighbors() { frontier.push((next, owner)) }
   }
 
   while not frontier.is_empty() {

@@ -10,7 +10,7 @@ data Cut { cells: Shape, dx: Int, dy: Int }
 pub fn two_would_do(square: Shape, cape: Shape, is_striped: Bool) -> Bool {
   for (one, other) in halves(cape) {
     for (kept, rest) in [(one, other), (other, one)] {
-      if length(kept) > length(square) { continue }
+      if longer_side(kept) > longer_side(square) { continue }
       for (second, third) in halves(rest) {
         if can_fill(square, [kept, second, third], is_striped) { return true }
       }
@@ -20,7 +20,7 @@ pub fn two_would_do(square: Shape, cape: Shape, is_striped: Bool) -> Bool {
   false
 }
 
-fn length(shape: Shape) -> Int {
+fn longer_side(shape: Shape) -> Int {
   box = grid.bounds(shape)
   max(box.width, box.height)
 }
