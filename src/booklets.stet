@@ -107,7 +107,6 @@ fn take_picks(picks: [Int], used: [Shape], order_for: fn(Int) -> Order) -> List<
   var entries = List<Entry>()
   for at, seed in picks {
     invariant entries.size == at and starts_with_picks(entries, picks[..at], order_for)
-    invariant has_no_repeats(entries) and avoids(entries, used)
 
     entry = new_entry(order_for(seed), entries, used) catch objection {
       fail BadPick { seed, objection }

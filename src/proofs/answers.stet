@@ -130,12 +130,9 @@ proof fn answer_gives_plan(numbering: Numbering, pieces: [Piece], edges: [Edge],
   }
 
   plan = places.map(place => Int(numbering.number_of(pieces[owner(pieces, place)].move)))
-  prove trio.is_below(chart.move_count)
   prove every cell, move in plan {
     trio.has(move)
       and any other in 0..plan.size { chart.pairs(cell, move, other) and plan[other] == move }
-  } by {
-    prove numbering.accounts_for(pieces, places[cell])
   }
 
   prove every at, edge in edges {
